@@ -1,0 +1,19 @@
+# Notes
+
+## Open questions about the spec
+- **How does the heap know which values are used together?** The spec doesn't say. The caller gives
+  each value a group, such as a booking's number. The heap doesn't guess from accesses.
+- **Is a value exposed when a neighbor is accessed?** Taken as yes, since its page is readable then.
+  The audit gives that total, and beside it the part that was the value's own accesses.
+- **Has the allowance run out if the free bytes are only scattered?** Taken as no. The heap moves
+  values to join the gaps, although that exposes them briefly and may mix groups.
+
+## Rules that must always hold
+1. Once I free, shrink or move a value, none of its old bytes remain anywhere in the region.
+2. My values never reach swap space or a crash dump. They're only ever on locked pages, and a page
+   is unlocked only after it's wiped.
+3. When the allowance runs out, my request fails and changes nothing. It never gets ordinary memory.
+4. No page can be read outside a scoped access, even after one that failed.
+5. I read back what I stored and nobody else's bytes, and a freed value's handle opens nothing.
+6. The audit counts all the time that a value's page was open, whoever opened it.
+7. Values that I use together share a page, and unrelated ones don't while a page is free.
