@@ -1,0 +1,16 @@
+// Addresses in the simulated region.
+
+pub const page_size = 4096
+
+// The addresses from `start` up to but not including `end`.
+pub data Span { start: Size, end: Size } where start < end
+
+pub fn Span.new(start: Size, size: Size) -> Span { Span { start, end: start + size } }
+
+pub fn Span.of_page(page: Size) -> Span { Span(page * page_size, page_size) }
+
+pub fn Span.size(self) -> Size { @end - @start }
+
+pub fn Span.first_page(self) -> Size { @start / page_size }
+
+pub fn Span.last_page(self) -> Size { (@end - 1) / page_size }
