@@ -79,6 +79,7 @@ pub fn Memory.write<R: Owned, E>(edit self, span: Span, change: fn(edit [u8]) ->
   change(edit @bytes[span.start..span.end])
 }
 
+// allow(slow-guard): this is the simulated fault check, which takes one step per page.
 pub fn Memory.zero(edit self, span: Span) {
   require @can_write(span)
 
@@ -86,6 +87,7 @@ pub fn Memory.zero(edit self, span: Span) {
 }
 
 // Like memmove, this allows the two places to overlap.
+// allow(slow-guard): this is the simulated fault check, which takes one step per page.
 pub fn Memory.copy_to(edit self, source: Span, target: Size) {
   require @can_read(source), @can_write(Span(target, source.size()))
 

@@ -1,0 +1,110 @@
+// The only code that touches the region's bytes. It knows nothing of values or placement, so no
+// mistake in those can put a byte on an ordinary page or leave a page open.
+
+import ./memory { Access, Memory }
+import ./span { Span, page_size }
+
+pub unique type Vault { pub readonly memory: Memory }
+  // Swap space and crash dumps can only get zeros.
+  claim every at in 0..@memory.bytes.size {
+    @memory.bytes[at] == 0 or is_guarded(@memory, at / page_size)
+  }
+
+  // No page is open between calls.
+  claim every page in @memory.pages { page.access == :closed }
+
+fn is_guarded(memory: Memory, page: Size) -> Bool {
+  memory.pages[page].is_locked and not memory.pages[page].is_dumped
+}
+
+pub fn Vault.new(page_count: Size) -> Vault { Vault { memory: Memory(page_count) } }
+
+pub fn Vault.set_lock_limit(edit self, limit: Size) { @memory.set_lock_limit(limit) }
+
+// Whether all of the span's pages are kept from both swap space and crash dumps.
+pub fn Vault.guards(self, span: Span) -> Bool {
+  every page in span.first_page()..span.last_page() + 1 { is_guarded(@memory, page) }
+}
+
+// Makes the span's pages fit to hold secrets. Returns false if the system refuses to lock them.
+pub fn Vault.guard(edit self, span: Span) -> Bool {
+  claim if result { @guards(span) } else { identical(self, old self) }
+
+  if not @memory.lock(span) { return false }
+  @memory.set_dumped(span, false)
+  true
+}
+
+// Wipes a page and returns its lock to the system. The page should be blank already, but its
+// safety doesn't rest on that.
+pub fn Vault.give_back(edit self, page: Size) {
+  span = Span.of_page(page)
+  @wipe(span)
+  @memory.set_dumped(span, true)
+  @memory.unlock(page)
+}
+
+pub fn Vault.read<R: Owned, E>(edit self, span: Span, look: fn([u8]) -> R fails E) -> R fails E {
+  @memory.protect(span, :readable)
+  answer = look(@memory.view(span)) catch failure {
+    @memory.protect(span, :closed)
+    fail failure
+  }
+
+  @memory.protect(span, :closed)
+  answer
+}
+
+pub fn Vault.write<R: Owned, E>(edit self, span: Span, change: fn(edit [u8]) -> R fails E) -> R
+    fails E {
+  require @guards(span)
+
+  @memory.protect(span, :writable)
+  answer = @memory.write(span, change) catch failure {
+    @memory.protect(span, :closed)
+    fail failure
+  }
+
+  @memory.protect(span, :closed)
+  answer
+}
+
+pub fn Vault.wipe(edit self, span: Span) {
+  // The span is zeroed, and nothing else changes.
+  claim every at in 0..@memory.bytes.size {
+    @memory.bytes[at] == if span.start <= at < span.end { 0 } else { old @memory.bytes[at] }
+  }
+
+  @memory.protect(span, :writable)
+  @memory.zero(span)
+  @memory.protect(span, :closed)
+}
+
+// Moves bytes straight from one place to the other, with no buffer between. They may overlap.
+pub fn Vault.move(edit self, source: Span, target: Span) {
+  require source.size() == target.size(), @guards(target)
+
+  // The bytes arrive, what they leave behind is zeroed, and nothing else changes.
+  claim every at in 0..@memory.bytes.size {
+    @memory.bytes[at]
+      == if target.start <= at < target.end {
+        (old @memory.bytes)[at - target.start + source.start]
+      } else if source.start <= at < source.end {
+        0
+      } else {
+        (old @memory.bytes)[at]
+      }
+  }
+
+  @memory.protect(source, :writable)
+  @memory.protect(target, :writable)
+  @memory.copy_to(source, target.start)
+  if target.start > source.start {
+    @memory.zero(Span { start: source.start, end: min(source.end, target.start) })
+  } else if target.start < source.start {
+    @memory.zero(Span { start: max(source.start, target.end), end: source.end })
+  }
+
+  @memory.protect(source, :closed)
+  @memory.protect(target, :closed)
+}
