@@ -14,3 +14,8 @@ pub fn Span.size(self) -> Size { @end - @start }
 pub fn Span.first_page(self) -> Size { @start / page_size }
 
 pub fn Span.last_page(self) -> Size { (@end - 1) / page_size }
+
+// How many of the span's bytes are on one of its pages.
+pub fn Span.size_in(self, page: Size) -> Size {
+  min(@end, (page + 1) * page_size) - max(@start, page * page_size)
+}

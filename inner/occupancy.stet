@@ -1,0 +1,91 @@
+// Tracks which parts of the region are taken. It lives outside the region, so that every locked
+// byte can hold a secret, and finding room opens no page.
+
+import ./span { Span, page_size }
+
+// Space is handed out in multiples of this many bytes, and every address and size here is one.
+pub const grain = 8
+
+const word_span = 64 * grain
+
+pub type Occupancy {
+  words: List<u64>,  // There's a bit for each grain, which is set if it's taken.
+  pub readonly free_in_page: List<Size>,
+  pub readonly free_bytes: Size,
+}
+
+pub fn Occupancy.new(page_count: Size) -> Occupancy {
+  Occupancy {
+    words: List.filled(page_count * (page_size / word_span), u64(0)),
+    free_in_page: List.filled(page_count, page_size),
+    free_bytes: page_count * page_size,
+  }
+}
+
+pub fn Occupancy.region_size(self) -> Size { @free_in_page.size * page_size }
+
+pub fn Occupancy.is_page_empty(self, page: Size) -> Bool { @free_in_page[page] == page_size }
+
+// Panics if any of the span is taken already, since two values would then share bytes.
+pub fn Occupancy.mark_taken(edit self, span: Span) {
+  @flip(span, was_taken: false)
+  @free_bytes -= span.size()
+  for page in span.first_page()..=span.last_page() { @free_in_page[page] -= span.size_in(page) }
+}
+
+pub fn Occupancy.mark_free(edit self, span: Span) {
+  @flip(span, was_taken: true)
+  @free_bytes += span.size()
+  for page in span.first_page()..=span.last_page() { @free_in_page[page] += span.size_in(page) }
+}
+
+fn Occupancy.flip(edit self, span: Span, was_taken: Bool) {
+  for word in span.start / word_span..=(span.end - 1) / word_span {
+    base = word * word_span
+    mask = bit_range(max(span.start - base, 0) / grain, min(span.end - base, word_span) / grain)
+    if (@words[word] & mask) != if was_taken { mask } else { 0 } { panic("two values overlap") }
+    @words[word] ^= mask
+  }
+}
+
+// A word with the bits from `low` up to but not including `high` set.
+fn bit_range(low: Int, high: Int) -> u64 {
+  require 0 <= low < high <= 64
+
+  claim every bit in 0..64 { (((result >> bit) & 1) == 1) == (low <= bit < high) }
+
+  (u64.max_value() <<% low) & (u64.max_value() >> (64 - high))
+}
+
+// The first free address at or after `from`, or `limit` if there's none before that.
+pub fn Occupancy.next_free(self, from: Size, limit: Size) -> Size {
+  @next_set_bit(from, limit, word => ~word)
+}
+
+// The first taken address at or after `from`, or `limit` if there's none before that.
+pub fn Occupancy.next_taken(self, from: Size, limit: Size) -> Size {
+  @next_set_bit(from, limit, word => word)
+}
+
+fn Occupancy.next_set_bit(self, from: Size, limit: Size, bits_of: fn(u64) -> u64) -> Size {
+  var at = from
+  while at < limit {
+    bits = bits_of(@words[at / word_span]) >> (at / grain % 64)
+    if bits != 0 { return min(at + bits.trailing_zeros() * grain, limit) }
+    at = (at / word_span + 1) * word_span
+  }
+
+  limit
+}
+
+// The first free span of this size that lies wholly inside `area`.
+pub fn Occupancy.find_gap(self, size: Size, area: Span) -> Span? {
+  var at = @next_free(area.start, area.end)
+  while at + size <= area.end {
+    end = @next_taken(at, at + size)
+    if end == at + size { return Span { start: at, end } }
+    at = @next_free(end, area.end)
+  }
+
+  none
+}

@@ -1,0 +1,41 @@
+const page_count = 2
+const grain_count = page_count * page_size / grain
+
+type Grain = Int where 0 <= it < grain_count
+type Length = Int where 1 <= it <= 150
+
+// Each step flips a run of grains that are all free or all taken.
+test "it agrees with a list of flags" (steps: List<(Grain, Length)>, wanted: Length, from: Grain) {
+  var occupancy = Occupancy(page_count), is_taken = List.filled(grain_count, false)
+  for (first, length) in steps {
+    was_taken = is_taken[first]
+    var end = first
+    while end < min(first + length, grain_count) and is_taken[end] == was_taken {
+      is_taken[end] = not was_taken
+      end += 1
+    }
+
+    span = Span { start: first * grain, end: end * grain }
+    if was_taken { occupancy.mark_free(span) } else { occupancy.mark_taken(span) }
+  }
+
+  free_in_page = is_taken.chunks(page_size / grain).map(page => page.count(x => not x) * grain)
+  expect occupancy.free_in_page == free_in_page and occupancy.free_bytes == free_in_page.sum()
+
+  var expected: Span? = none
+  for first in reverse from..grain_count - wanted + 1 {
+    if not is_taken[first..first + wanted].has(true) {
+      expected = Span(first * grain, wanted * grain)
+    }
+  }
+
+  area = Span { start: from * grain, end: grain_count * grain }
+  expect occupancy.find_gap(wanted * grain, area) == expected
+}
+
+test "a gap may end exactly where its area does, and no later" {
+  var occupancy = Occupancy(2)
+  occupancy.mark_taken(Span(0, page_size - 16))
+  expect occupancy.find_gap(16, Span.of_page(0)) == Span(page_size - 16, 16)
+  expect occupancy.find_gap(24, Span.of_page(0)) is none
+}
