@@ -1,0 +1,69 @@
+data Interrupted {}
+
+fn SecretHeap.keep(edit self, text: Str) -> Handle {
+  var source = copy text.bytes
+  @store(edit source)
+}
+
+fn SecretHeap.holds(edit self, handle: Handle, text: Str) -> Bool {
+  @read(handle, bytes => bytes == text.bytes)
+}
+
+// Counts the bytes that aren't zero, as someone who could read the chips would.
+fn SecretHeap.bytes_present(self) -> Int { @vault.memory.bytes.count(byte => byte != 0) }
+
+test "storing a secret wipes its source, and freeing it leaves nothing" {
+  var heap = SecretHeap(2), typed = copy "4711".bytes
+  code = heap.store(edit typed)
+  expect typed == [0, 0, 0, 0] and heap.holds(code, "4711") and heap.size_of(code) == 4
+  expect heap.bytes_present() == 4 and heap.locked_pages() == 1
+  expect not heap.swap_image().contains("4711") and not heap.crash_dump().contains("4711")
+
+  heap.free(code)
+  expect heap.bytes_present() == 0 and heap.locked_pages() == 0
+}
+
+test "a value is wiped even though its page stays in use" {
+  var heap = SecretHeap(1)
+  code = heap.keep("4711")
+  password = heap.keep("swordfish")
+  heap.free(code)
+  expect heap.bytes_present() == 9 and heap.holds(password, "swordfish")
+}
+
+test "a freed value's handle doesn't open the value that takes its place" {
+  var heap = SecretHeap(1)
+  stale = heap.keep("4711")
+  heap.free(stale)
+  fresh = heap.keep("0815")
+  expect heap.holds(stale, "0815") fails HeapError.already_freed
+  expect heap.write(stale, (edit bytes) => bytes.fill(1)) fails HeapError.already_freed
+  expect heap.free(stale) fails HeapError.already_freed
+  expect heap.holds(fresh, "0815")
+}
+
+test "a request beyond the allowance fails, and leaves its source alone" {
+  var heap = SecretHeap(1), typed = copy "4711".bytes
+  _ = heap.allocate(page_size)
+  expect heap.store(edit typed) fails HeapError.allowance_used_up
+  expect typed == "4711".bytes and heap.bytes_present() == 0
+}
+
+test "absurd sizes and an empty allowance are refused" {
+  var heap = SecretHeap(0)
+  expect heap.allocate(each(0, 1, 1 << 56)) fails HeapError.allowance_used_up
+}
+
+test "a refused lock fails the request, and no ordinary page is used" {
+  var heap = SecretHeap(2)
+  heap.set_lock_limit(0)
+  expect heap.keep("4711") fails HeapError.lock_refused
+  expect heap.bytes_present() == 0 and heap.free_bytes() == 2 * page_size
+}
+
+test "an access passes on its closure's failure" {
+  var heap = SecretHeap(1)
+  code = heap.keep("4711")
+  expect heap.read(code, _ => { fail Interrupted {} }) fails Interrupted {}
+  expect heap.holds(code, "4711")
+}
