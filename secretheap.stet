@@ -4,6 +4,8 @@
 
 pub module
 
+part inner/moving
+
 import idmap { Id, IdMap }
 import ./inner/occupancy { Occupancy, grain }
 import ./inner/span { Span }
@@ -37,7 +39,12 @@ HeapError is Shown {
 type Value { span: Span, size: Size }
 
 // It's unique, so an assignment can't copy the secrets.
-pub unique type SecretHeap { vault: Vault, occupancy: Occupancy, values: IdMap<Value> }
+pub unique type SecretHeap {
+  vault: Vault,
+  occupancy: Occupancy,
+  values: IdMap<Value>,
+  starting_at: List<Id<Value>>,  // For each grain, the value that most recently started there.
+}
 
 // The heap will lock at most `allowance_pages` pages, and each only while a value is on it.
 pub fn SecretHeap.new(allowance_pages: Size) -> SecretHeap {
@@ -45,6 +52,7 @@ pub fn SecretHeap.new(allowance_pages: Size) -> SecretHeap {
     vault: Vault(allowance_pages),
     occupancy: Occupancy(allowance_pages),
     values: IdMap(),
+    starting_at: List.filled(allowance_pages * page_size / grain, Id<Value>.from_number(0)),
   }
 }
 
@@ -61,12 +69,17 @@ pub fn SecretHeap.store(edit self, edit source: [u8]) -> Handle fails HeapError 
 
 // Makes a value of `size` zeros, so that `write` can produce a secret in place.
 pub fn SecretHeap.allocate(edit self, size: Size) -> Handle fails HeapError {
-  if size > @free_bytes() or footprint(size) > @free_bytes() { fail HeapError.allowance_used_up }
+  needed = footprint(size)
+  if needed > @free_bytes() { fail HeapError.allowance_used_up }
   region = Span(0, @occupancy.region_size())
-  span = @occupancy.find_gap(footprint(size), region) else fail HeapError.allowance_used_up
-  if not @vault.guard(span) { fail HeapError.lock_refused }
-  @occupancy.mark_taken(span)
-  Handle { id: @values.add(Value { span, size }) }
+  span = match @occupancy.find_gap(needed, region) {
+    some(gap) if @vault.guard(gap) => gap
+    else => @open_gap(@occupancy.next_free(0, region.end), needed)
+  }
+
+  id = @values.add(Value { span, size })
+  @move_in(id, span)
+  Handle { id }
 }
 
 // Lends the value to `look`. Its pages are readable until that returns or fails.
@@ -90,14 +103,15 @@ pub fn SecretHeap.write<R: Owned, E>(
 pub fn SecretHeap.free(edit self, handle: Handle) fails HeapError {
   span = @value(handle).span
   @vault.wipe(span)
-  @occupancy.mark_free(span)
+  @move_out(handle.id)
   @give_back_empty_pages(span)
   _ = @values.remove(handle.id)
 }
 
 pub fn SecretHeap.size_of(self, handle: Handle) -> Size fails HeapError { @value(handle).size }
 
-// The allowance, less the footprint of each value.
+// The allowance, less the footprint of each value. A value fits if its footprint is no more than
+// this, however scattered the free bytes are.
 pub fn SecretHeap.free_bytes(self) -> Size { @occupancy.free_bytes }
 
 pub fn SecretHeap.locked_pages(self) -> Size { @vault.memory.locked_count }
@@ -115,6 +129,15 @@ pub fn SecretHeap.set_lock_limit(edit self, pages: Size) { @vault.set_lock_limit
 fn SecretHeap.value(self, handle: Handle) -> read Value {
   @values.get(handle.id) else fail HeapError.already_freed
 }
+
+// Records that a value is now at this span. Its bytes are the caller's job, as in `move_out`.
+fn SecretHeap.move_in(edit self, id: Id<Value>, span: Span) {
+  @values.at(id).span = span
+  @occupancy.mark_taken(span)
+  @starting_at[span.start / grain] = id
+}
+
+fn SecretHeap.move_out(edit self, id: Id<Value>) { @occupancy.mark_free(@values.at(id).span) }
 
 fn SecretHeap.give_back_empty_pages(edit self, vacated: Span) {
   for page in vacated.first_page()..=vacated.last_page() {

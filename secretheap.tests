@@ -67,3 +67,18 @@ test "an access passes on its closure's failure" {
   expect heap.read(code, _ => { fail Interrupted {} }) fails Interrupted {}
   expect heap.holds(code, "4711")
 }
+
+test "scattered free bytes are joined, and the values that move leave no copies" {
+  var heap = SecretHeap(1), kept = List<(Handle, Text)>(), dropped = List<Handle>()
+  for room in 0..page_size / 16 {
+    code = "code{room.zero_pad(4)}"
+    kept.push((heap.keep(code), code))
+    dropped.push(heap.keep("obsolete"))
+  }
+
+  for handle in dropped { heap.free(handle) }
+  large = heap.allocate(page_size / 2)
+  expect heap.free_bytes() == 0 and heap.bytes_present() == page_size / 2
+  expect heap.read(large, bytes => bytes.all(byte => byte == 0))
+  for (handle, code) in kept { expect heap.holds(handle, code) }
+}

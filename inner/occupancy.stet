@@ -89,3 +89,25 @@ pub fn Occupancy.find_gap(self, size: Size, area: Span) -> Span? {
 
   none
 }
+
+// A span around `at` that has exactly `size` free bytes. It only reaches back from `at` if there
+// are too few after it.
+pub fn Occupancy.window_with_room(self, at: Size, size: Size) -> Span {
+  require 0 < size <= @free_bytes
+
+  limit = @region_size()
+  var start = at, end = at, missing = size
+  while missing > 0 {
+    gap = @next_free(end, limit)
+    if gap == limit { break }
+    end = @next_taken(gap, min(gap + missing, limit))
+    missing -= end - gap
+  }
+
+  while missing > 0 {
+    start -= grain
+    if @next_free(start, start + grain) == start { missing -= grain }
+  }
+
+  Span { start, end }
+}

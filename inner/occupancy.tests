@@ -39,3 +39,12 @@ test "a gap may end exactly where its area does, and no later" {
   expect occupancy.find_gap(16, Span.of_page(0)) == Span(page_size - 16, 16)
   expect occupancy.find_gap(24, Span.of_page(0)) is none
 }
+
+test "a window takes free bytes from ahead, and then from behind" {
+  var occupancy = Occupancy(1)
+  occupancy.mark_taken(Span.of_page(0))
+  for start in [0, 80, 800, 1600] { occupancy.mark_free(Span(start, 16)) }
+  expect occupancy.window_with_room(400, 24) == Span { start: 400, end: 1608 }
+  expect occupancy.window_with_room(400, 40) == Span { start: 88, end: 1616 }
+  expect occupancy.window_with_room(page_size, 64) == Span.of_page(0)
+}
