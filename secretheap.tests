@@ -9,7 +9,6 @@ fn SecretHeap.holds(edit self, handle: Handle, text: Str) -> Bool {
   @read(handle, bytes => bytes == text.bytes)
 }
 
-// Counts the bytes that aren't zero, as someone who could read the chips would.
 fn SecretHeap.bytes_present(self) -> Int { @vault.memory.bytes.count(byte => byte != 0) }
 
 test "storing a secret wipes its source, and freeing it leaves nothing" {

@@ -1,0 +1,15 @@
+// Lets a test see what no program can. No build includes this file.
+
+// The whole region, as someone who could read the chips would see it.
+pub fn raw_region(heap: SecretHeap) -> [u8] { heap.vault.memory.bytes }
+
+// Where the value starts in `raw_region`.
+pub fn address_of(heap: SecretHeap, handle: Handle) -> Size { heap.values.at(handle.id).span.start }
+
+pub fn is_page_locked(heap: SecretHeap, page: Size) -> Bool {
+  heap.vault.memory.pages[page].is_locked
+}
+
+pub fn has_open_page(heap: SecretHeap) -> Bool {
+  heap.vault.memory.pages.any(page => page.access != :closed)
+}

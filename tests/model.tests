@@ -1,0 +1,154 @@
+// Runs the heap beside a plain list of byte strings, and inspects the whole region after each step.
+
+import random
+import secretheap { Handle, HeapError, SecretHeap }
+import secretheap { address_of, has_open_page, is_page_locked, raw_region }
+
+const page = 4096
+const page_count = 4
+
+// Door codes, keys, and values that need a page or more.
+type Length = short(u8) | medium(u8) | long(u8)
+
+// A step's u8 picks one of the live values.
+type Step = store(Length) | free(u8) | overwrite(u8) | read(u8) | limit_locks(u8)
+
+data Stored { handle: Handle, bytes: List<u8> }
+
+type Model { live: List<Stored> = [], freed: List<Handle> = [], lock_limit: Int = page_count }
+
+fn Length.bytes(self) -> Size {
+  match self {
+    :short(n) => Int(n) % 41
+    :medium(n) => Int(n) * 7
+    :long(n) => page - 64 + Int(n) * 32
+  }
+}
+
+fn space_for(size: Int) -> Int {
+  if size == 0 { 8 } else { (size + 7) / 8 * 8 }
+}
+
+// It has no zeros, so any byte that's left behind shows, and it isn't uniform, so a shift does.
+fn secret_bytes(size: Size, salt: Int) -> List<u8> {
+  pattern = List.filled_by(251, i => u8(1 + (i + salt) % 255))
+  copy pattern.repeat(size / 251 + 1)[..size]
+}
+
+fn Model.room(self) -> Int {
+  page_count * page - @live.sum(value => space_for(value.bytes.size))
+}
+
+fn Model.pick(self, choice: u8) -> Size? {
+  if @live.is_empty() { none } else { Int(choice) % @live.size }
+}
+
+// Makes a request that needs `extra` more bytes, and checks that it's granted exactly when they
+// fit. Only a system that grants fewer locks than the allowance may refuse it otherwise.
+fn Model.is_granted(
+  self,
+  edit heap: SecretHeap,
+  extra: Int,
+  request: fn(edit SecretHeap) fails HeapError,
+) -> Bool {
+  region_before = copy raw_region(heap)
+  locked_before = heap.locked_pages()
+  request(edit heap) catch refusal {
+    expect refusal == if extra > @room() { HeapError.allowance_used_up } else { :lock_refused }
+    expect extra > @room() or @lock_limit < page_count
+    expect raw_region(heap) == region_before[..]
+    return false
+  }
+
+  expect extra <= @room() and heap.locked_pages() <= max(locked_before, @lock_limit)
+  true
+}
+
+fn Model.take_step(edit self, edit heap: SecretHeap, step: Step, salt: Int) {
+  match step {
+    :store(length) => @store(edit heap, secret_bytes(length.bytes(), salt))
+    :free(choice) => if @pick(choice) is some(at) {
+      handle = @live.remove(at).handle
+      heap.free(handle)
+      @freed.push(handle)
+    }
+    :overwrite(choice) => if @pick(choice) is some(at) {
+      edit value = @live[at]
+      value.bytes = secret_bytes(value.bytes.size, salt)
+      heap.write(value.handle, (edit bytes) => bytes.copy_from(value.bytes))
+    }
+    :read(choice) => if @pick(choice) is some(at) {
+      expect heap.read(@live[at].handle, bytes => bytes == @live[at].bytes[..])
+    }
+    :limit_locks(n) => {
+      @lock_limit = if n % 2 == 0 { page_count } else { Int(n) / 2 % page_count }
+      heap.set_lock_limit(@lock_limit)
+    }
+  }
+}
+
+fn Model.store(edit self, edit heap: SecretHeap, bytes: [u8]) {
+  var source = copy bytes, handles = List<Handle>()
+  is_granted = @is_granted(edit heap, space_for(bytes.size), (edit it) => {
+    handles.push(it.store(edit source))
+  })
+
+  expect source == if is_granted { List.filled(bytes.size, u8(0)) } else { copy bytes }
+  for handle in handles { @live.push(Stored { handle, bytes }) }
+}
+
+// The region holds each live value once and zeros elsewhere, and just the pages in use are locked.
+fn Model.inspect(self, heap: SecretHeap) {
+  var region = List.filled(page_count * page, u8(0)), is_used = List.filled(page_count, false)
+  var next_free = 0
+  for value in @live.sorted_by(value => address_of(heap, value.handle)) {
+    start = address_of(heap, value.handle)
+    expect start >= next_free and heap.size_of(value.handle) == value.bytes.size
+    next_free = start + space_for(value.bytes.size)
+    region[start..start + value.bytes.size].copy_from(value.bytes)
+    is_used[start / page..(next_free - 1) / page + 1].fill(true)
+  }
+
+  expect raw_region(heap) == region[..]
+  expect List.filled_by(page_count, n => is_page_locked(heap, n)) == is_used
+  expect heap.free_bytes() == @room() and not has_open_page(heap)
+
+  blank = List.filled(is_used.count(x => not x) * page, u8(0))
+  expect heap.swap_image() == blank and heap.crash_dump() == blank
+}
+
+fn run(steps: [Step]) {
+  var heap = SecretHeap(page_count), model = Model {}
+  for number, step in steps {
+    model.take_step(edit heap, step, number)
+    model.inspect(heap)
+  }
+
+  for handle in model.freed { expect heap.size_of(handle) fails HeapError.already_freed }
+}
+
+test "the heap agrees with a plain list" (steps: List<Step>) { run(steps) }
+
+fn random_step(edit rng: random.Rng) -> Step {
+  n = u8(rng.below(256))
+  length: Length = match rng.below(10) {
+    0..=4 => :short(n)
+    5..=8 => :medium(n)
+    else => :long(n)
+  }
+
+  choice = u8(rng.below(256))
+  match rng.below(40) {
+    0..=17 => :store(length)
+    18..=29 => :free(choice)
+    30..=33 => :overwrite(choice)
+    34..=38 => :read(choice)
+    else => :limit_locks(choice)
+  }
+}
+
+// Generated lists are short, and seldom keep the heap both full and fragmented.
+test "the heap agrees with a plain list over a long, crowded run" {
+  var rng = random.new(each(1..=8))
+  run(List.filled_by(400, _ => random_step(edit rng)))
+}
