@@ -17,3 +17,10 @@
 5. I read back what I stored and nobody else's bytes, and a freed value's handle opens nothing.
 6. The audit counts all the time that a value's page was open, whoever opened it.
 7. Values that I use together share a page, and unrelated ones don't while a page is free.
+
+## Other rules
+- A new value of up to a page goes in the first of these that has a gap for it: a page that only its
+  group uses, an empty page, a page that its group shares, and the roomiest other page. It crosses
+  into a second page only if values had to slide to make room.
+- A larger value takes a run of empty pages if there is one, and otherwise any gap.
+- Groups that had to share a page aren't moved apart later, since a move would expose them.

@@ -7,12 +7,17 @@ pub module
 part inner/moving
 
 import idmap { Id, IdMap }
-import ./inner/occupancy { Occupancy, grain }
+import ./inner/layout { Layout }
+import ./inner/occupancy { grain }
 import ./inner/span { Span }
 import ./inner/span as addresses
 import ./inner/vault { Vault }
 
 pub const page_size = addresses.page_size
+
+// Names values that are used together, as in `Group(booking_number)`. The heap keeps a group on the
+// same page, and different groups on different pages, while it has room to.
+pub type Group = layout.Group
 
 // Refers to a value until it's freed, and to nothing afterward. Nothing ties a handle to one heap,
 // so use it only with the heap that it came from.
@@ -36,12 +41,12 @@ HeapError is Shown {
 }
 
 // The span is the value's size rounded up to whole grains, and the bytes past its size are zeros.
-type Value { span: Span, size: Size }
+type Value { span: Span, size: Size, group: Group }
 
 // It's unique, so an assignment can't copy the secrets.
 pub unique type SecretHeap {
   vault: Vault,
-  occupancy: Occupancy,
+  layout: Layout,
   values: IdMap<Value>,
   starting_at: List<Id<Value>>,  // For each grain, the value that most recently started there.
 }
@@ -50,7 +55,7 @@ pub unique type SecretHeap {
 pub fn SecretHeap.new(allowance_pages: Size) -> SecretHeap {
   SecretHeap {
     vault: Vault(allowance_pages),
-    occupancy: Occupancy(allowance_pages),
+    layout: Layout(allowance_pages),
     values: IdMap(),
     starting_at: List.filled(allowance_pages * page_size / grain, Id<Value>.from_number(0)),
   }
@@ -60,24 +65,19 @@ pub fn SecretHeap.new(allowance_pages: Size) -> SecretHeap {
 pub fn footprint(size: Size) -> Size { max(size, 1).round_up(grain) }
 
 // Moves a secret into the heap, and wipes `source`. If this fails, `source` is left as it was.
-pub fn SecretHeap.store(edit self, edit source: [u8]) -> Handle fails HeapError {
-  handle = @allocate(source.size)
+pub fn SecretHeap.store(edit self, edit source: [u8], group: Group) -> Handle fails HeapError {
+  handle = @allocate(source.size, group)
   @write(handle, (edit bytes) => bytes.copy_from(source))
   source.fill(0)
   handle
 }
 
 // Makes a value of `size` zeros, so that `write` can produce a secret in place.
-pub fn SecretHeap.allocate(edit self, size: Size) -> Handle fails HeapError {
+pub fn SecretHeap.allocate(edit self, size: Size, group: Group) -> Handle fails HeapError {
   needed = footprint(size)
   if needed > @free_bytes() { fail HeapError.allowance_used_up }
-  region = Span(0, @occupancy.region_size())
-  span = match @occupancy.find_gap(needed, region) {
-    some(gap) if @vault.guard(gap) => gap
-    else => @open_gap(@occupancy.next_free(0, region.end), needed)
-  }
-
-  id = @values.add(Value { span, size })
+  span = @find_place(needed, group) else @open_gap(@layout.where_to_slide(needed), needed)
+  id = @values.add(Value { span, size, group })
   @move_in(id, span)
   Handle { id }
 }
@@ -85,7 +85,7 @@ pub fn SecretHeap.allocate(edit self, size: Size) -> Handle fails HeapError {
 // Lends the value to `look`. Its pages are readable until that returns or fails.
 pub fn SecretHeap.read<R: Owned, E>(edit self, handle: Handle, look: fn([u8]) -> R fails E) -> R
     fails E | HeapError {
-  Value { span, size } = @value(handle)
+  Value { span, size, .. } = @value(handle)
   @vault.read(span, bytes => look(bytes[..size]))
 }
 
@@ -95,7 +95,7 @@ pub fn SecretHeap.write<R: Owned, E>(
   handle: Handle,
   change: fn(edit [u8]) -> R fails E,
 ) -> R fails E | HeapError {
-  Value { span, size } = @value(handle)
+  Value { span, size, .. } = @value(handle)
   @vault.write(span, (edit bytes) => change(edit bytes[..size]))
 }
 
@@ -112,7 +112,7 @@ pub fn SecretHeap.size_of(self, handle: Handle) -> Size fails HeapError { @value
 
 // The allowance, less the footprint of each value. A value fits if its footprint is no more than
 // this, however scattered the free bytes are.
-pub fn SecretHeap.free_bytes(self) -> Size { @occupancy.free_bytes }
+pub fn SecretHeap.free_bytes(self) -> Size { @layout.occupancy.free_bytes }
 
 pub fn SecretHeap.locked_pages(self) -> Size { @vault.memory.locked_count }
 
@@ -130,17 +130,28 @@ fn SecretHeap.value(self, handle: Handle) -> read Value {
   @values.get(handle.id) else fail HeapError.already_freed
 }
 
+// Returns a free span on pages that are ready for a secret, or none if values have to move first.
+fn SecretHeap.find_place(edit self, size: Size, group: Group) -> Span? {
+  can_lock = @vault.memory.locked_count < @vault.memory.lock_limit
+  span = try @layout.choose(size, group, can_lock)
+  if @vault.guard(span) { span } else { none }
+}
+
 // Records that a value is now at this span. Its bytes are the caller's job, as in `move_out`.
 fn SecretHeap.move_in(edit self, id: Id<Value>, span: Span) {
-  @values.at(id).span = span
-  @occupancy.mark_taken(span)
+  edit value = @values.at(id)
+  value.span = span
+  @layout.add(span, value.group)
   @starting_at[span.start / grain] = id
 }
 
-fn SecretHeap.move_out(edit self, id: Id<Value>) { @occupancy.mark_free(@values.at(id).span) }
+fn SecretHeap.move_out(edit self, id: Id<Value>) {
+  value = @values.at(id)
+  @layout.remove(value.span, value.group)
+}
 
 fn SecretHeap.give_back_empty_pages(edit self, vacated: Span) {
   for page in vacated.first_page()..=vacated.last_page() {
-    if @occupancy.is_page_empty(page) { @vault.give_back(page) }
+    if @layout.occupancy.is_page_empty(page) { @vault.give_back(page) }
   }
 }

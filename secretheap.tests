@@ -1,8 +1,11 @@
 data Interrupted {}
 
-fn SecretHeap.keep(edit self, text: Str) -> Handle {
+const booking = Group(1)
+const other_booking = Group(2)
+
+fn SecretHeap.keep(edit self, text: Str, group: Group = booking) -> Handle {
   var source = copy text.bytes
-  @store(edit source)
+  @store(edit source, group)
 }
 
 fn SecretHeap.holds(edit self, handle: Handle, text: Str) -> Bool {
@@ -13,7 +16,7 @@ fn SecretHeap.bytes_present(self) -> Int { @vault.memory.bytes.count(byte => byt
 
 test "storing a secret wipes its source, and freeing it leaves nothing" {
   var heap = SecretHeap(2), typed = copy "4711".bytes
-  code = heap.store(edit typed)
+  code = heap.store(edit typed, booking)
   expect typed == [0, 0, 0, 0] and heap.holds(code, "4711") and heap.size_of(code) == 4
   expect heap.bytes_present() == 4 and heap.locked_pages() == 1
   expect not heap.swap_image().contains("4711") and not heap.crash_dump().contains("4711")
@@ -43,14 +46,14 @@ test "a freed value's handle doesn't open the value that takes its place" {
 
 test "a request beyond the allowance fails, and leaves its source alone" {
   var heap = SecretHeap(1), typed = copy "4711".bytes
-  _ = heap.allocate(page_size)
-  expect heap.store(edit typed) fails HeapError.allowance_used_up
+  _ = heap.allocate(page_size, booking)
+  expect heap.store(edit typed, booking) fails HeapError.allowance_used_up
   expect typed == "4711".bytes and heap.bytes_present() == 0
 }
 
 test "absurd sizes and an empty allowance are refused" {
   var heap = SecretHeap(0)
-  expect heap.allocate(each(0, 1, 1 << 56)) fails HeapError.allowance_used_up
+  expect heap.allocate(each(0, 1, 1 << 56), booking) fails HeapError.allowance_used_up
 }
 
 test "a refused lock fails the request, and no ordinary page is used" {
@@ -76,7 +79,7 @@ test "scattered free bytes are joined, and the values that move leave no copies"
   }
 
   for handle in dropped { heap.free(handle) }
-  large = heap.allocate(page_size / 2)
+  large = heap.allocate(page_size / 2, booking)
   expect heap.free_bytes() == 0 and heap.bytes_present() == page_size / 2
   expect heap.read(large, bytes => bytes.all(byte => byte == 0))
   for (handle, code) in kept { expect heap.holds(handle, code) }

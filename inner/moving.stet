@@ -7,7 +7,7 @@ part of secretheap
 // be inside a value. If this fails, nothing has moved.
 fn SecretHeap.open_gap(edit self, at: Size, size: Size) -> Span fails HeapError {
   // The window ends up full, so each of its pages is needed and none is left to give back.
-  window = @occupancy.window_with_room(at, size)
+  window = @layout.occupancy.window_with_room(at, size)
   if not @vault.guard(window) { fail HeapError.lock_refused }
 
   var start = window.start, end = window.end
@@ -28,11 +28,11 @@ fn SecretHeap.open_gap(edit self, at: Size, size: Size) -> Span fails HeapError 
 
 // The values that start between two addresses, in order.
 fn SecretHeap.values_between(self, start: Size, end: Size) -> List<Id<Value>> {
-  var ids = List<Id<Value>>(), at = @occupancy.next_taken(start, end)
+  var ids = List<Id<Value>>(), at = @layout.occupancy.next_taken(start, end)
   while at < end {
     id = @starting_at[at / grain]
     ids.push(id)
-    at = @occupancy.next_taken(@values.at(id).span.end, end)
+    at = @layout.occupancy.next_taken(@values.at(id).span.end, end)
   }
 
   ids

@@ -1,7 +1,7 @@
 // Runs the heap beside a plain list of byte strings, and inspects the whole region after each step.
 
 import random
-import secretheap { Handle, HeapError, SecretHeap }
+import secretheap { Group, Handle, HeapError, SecretHeap }
 import secretheap { address_of, has_open_page, is_page_locked, raw_region }
 
 const page = 4096
@@ -10,10 +10,12 @@ const page_count = 4
 // Door codes, keys, and values that need a page or more.
 type Length = short(u8) | medium(u8) | long(u8)
 
-// A step's u8 picks one of the live values.
-type Step = store(Length) | free(u8) | overwrite(u8) | read(u8) | limit_locks(u8)
+type Guest = ann | bo | cy | di | ed
 
-data Stored { handle: Handle, bytes: List<u8> }
+// A step's u8 picks one of the live values.
+type Step = store(Length, Guest) | free(u8) | overwrite(u8) | read(u8) | limit_locks(u8)
+
+data Stored { handle: Handle, bytes: List<u8>, guest: Guest }
 
 type Model { live: List<Stored> = [], freed: List<Handle> = [], lock_limit: Int = page_count }
 
@@ -66,7 +68,7 @@ fn Model.is_granted(
 
 fn Model.take_step(edit self, edit heap: SecretHeap, step: Step, salt: Int) {
   match step {
-    :store(length) => @store(edit heap, secret_bytes(length.bytes(), salt))
+    :store(length, guest) => @store(edit heap, secret_bytes(length.bytes(), salt), guest)
     :free(choice) => if @pick(choice) is some(at) {
       handle = @live.remove(at).handle
       heap.free(handle)
@@ -87,14 +89,47 @@ fn Model.take_step(edit self, edit heap: SecretHeap, step: Step, salt: Int) {
   }
 }
 
-fn Model.store(edit self, edit heap: SecretHeap, bytes: [u8]) {
+fn Model.store(edit self, edit heap: SecretHeap, bytes: [u8], guest: Guest) {
+  preferred = @preferred_pages(heap, space_for(bytes.size), guest)
   var source = copy bytes, handles = List<Handle>()
   is_granted = @is_granted(edit heap, space_for(bytes.size), (edit it) => {
-    handles.push(it.store(edit source))
+    handles.push(it.store(edit source, Group(Int(guest))))
   })
 
   expect source == if is_granted { List.filled(bytes.size, u8(0)) } else { copy bytes }
-  for handle in handles { @live.push(Stored { handle, bytes }) }
+  handle = handles.first() else return
+  @live.push(Stored { handle, bytes, guest })
+  if not preferred.is_empty() {
+    start = address_of(heap, handle)
+    expect preferred.has(start / page) and start % page + space_for(bytes.size) <= page
+  }
+}
+
+// The best pages that have a gap for a guest's value: those that are the guest's alone, or else
+// empty ones, or else those that the guest shares, or else any.
+fn Model.preferred_pages(self, heap: SecretHeap, space: Int, guest: Guest) -> List<Int> {
+  var by_rank = List.filled(4, List<Int>())
+  in_order = @live.sorted_by(value => address_of(heap, value.handle))
+  for number in 0..page_count {
+    var guests = Set<Guest>(), next_free = number * page, longest_gap = 0
+    for value in in_order {
+      start = address_of(heap, value.handle)
+      end = start + space_for(value.bytes.size)
+      if end <= number * page or start >= (number + 1) * page { continue }
+      guests.add(value.guest)
+      longest_gap = max(longest_gap, start - next_free)
+      next_free = end
+    }
+
+    if max(longest_gap, (number + 1) * page - next_free) < space { continue }
+    if guests.is_empty() {
+      if heap.locked_pages() < @lock_limit { by_rank[1].push(number) }
+    } else {
+      by_rank[if not guests.has(guest) { 3 } else if guests.size == 1 { 0 } else { 2 }].push(number)
+    }
+  }
+
+  by_rank.first_where(pages => not pages.is_empty()) else []
 }
 
 // The region holds each live value once and zeros elsewhere, and just the pages in use are locked.
@@ -139,7 +174,7 @@ fn random_step(edit rng: random.Rng) -> Step {
 
   choice = u8(rng.below(256))
   match rng.below(40) {
-    0..=17 => :store(length)
+    0..=17 => :store(length, Guest.all[rng.below(5)])
     18..=29 => :free(choice)
     30..=33 => :overwrite(choice)
     34..=38 => :read(choice)

@@ -1,0 +1,119 @@
+// Decides where values go. Opening a page exposes everything on it, so a page should hold values
+// that are used together and no others.
+
+import bitset { BitSet }
+import ./occupancy { Occupancy, grain }
+import ./ranking { Ranking }
+import ./span { Span, page_size }
+
+// Names values that are used together, as a booking's number might.
+pub type Group = distinct Int
+
+// How much of one page a group's values take.
+type Share { page: Size, bytes: Size }
+
+pub type Layout {
+  pub readonly occupancy: Occupancy,
+  empty_pages: BitSet,
+
+  // For a page in use, no gap is longer than its score, and it has at least that many bytes free.
+  // The score starts high, and a search that fails lowers it. An empty page scores 0.
+  room: Ranking,
+  shares: Map<Group, List<Share>>,  // Each list is sorted by page.
+}
+
+pub fn Layout.new(page_count: Size) -> Layout {
+  Layout {
+    occupancy: Occupancy(page_count),
+    empty_pages: BitSet().complement(page_count),
+    room: Ranking(page_count),
+    shares: Map(),
+  }
+}
+
+pub fn Layout.add(edit self, span: Span, group: Group) {
+  @occupancy.mark_taken(span)
+  edit shares = @shares.get_or_insert(group, [])
+  for page in span.first_page()..=span.last_page() {
+    free = @occupancy.free_in_page[page]
+    was_empty = @empty_pages.remove(page)
+    @room.set(page, if was_empty { free } else { min(free, @room.score(page)) })
+
+    at = shares.partition_point(share => share.page < page)
+    if shares.get(at)?.page != page { shares.insert(at, Share { page, bytes: 0 }) }
+    shares[at].bytes += span.size_in(page)
+  }
+}
+
+pub fn Layout.remove(edit self, span: Span, group: Group) {
+  @occupancy.mark_free(span)
+  edit shares = @shares.get(group) else panic("the span was added with this group")
+  for page in span.first_page()..=span.last_page() {
+    is_empty = @occupancy.is_page_empty(page)
+    if is_empty { @empty_pages.add(page) }
+    @room.set(page, if is_empty { 0 } else { @occupancy.free_in_page[page] })
+
+    at = shares.partition_point(share => share.page < page)
+    shares[at].bytes -= span.size_in(page)
+    if shares[at].bytes == 0 { _ = shares.remove(at) }
+  }
+
+  if shares.is_empty() { _ = @shares.swap_remove(group) }
+}
+
+// The best free span for a value, or none if others have to move first. `can_lock` says whether the
+// system would lock one more page.
+pub fn Layout.choose(edit self, size: Size, group: Group, can_lock: Bool) -> Span? {
+  if size > page_size {
+    return @empty_run(size) else @occupancy.find_gap(size, Span(0, @occupancy.region_size()))
+  }
+
+  if @gap_with_group(size, group, must_be_alone: true) is some(gap) { return gap }
+  if can_lock and @empty_run(size) is some(gap) { return gap }
+  if @gap_with_group(size, group, must_be_alone: false) is some(gap) { return gap }
+
+  // The roomiest page tends to have the least to expose.
+  loop {
+    page = try @room.best(size)
+    if gap_in_page(@occupancy, edit @room, page, size) is some(gap) { return gap }
+  }
+}
+
+// A free address where a gap of this size is likely to take little sliding.
+pub fn Layout.where_to_slide(self, size: Size) -> Size {
+  empty = @empty_pages.first_from(0)
+  roomiest = @room.best(grain)
+  page = (if size > page_size { empty else roomiest } else { roomiest else empty })
+    else panic("the region has a free byte")
+
+  @occupancy.next_free(page * page_size, (page + 1) * page_size)
+}
+
+fn Layout.gap_with_group(edit self, size: Size, group: Group, must_be_alone: Bool) -> Span? {
+  // Empty pages are used in order, so the last of a group's pages is the likeliest to have room.
+  for share in reverse try @shares.get(group) {
+    if @room.score(share.page) < size { continue }
+    if must_be_alone and share.bytes + @occupancy.free_in_page[share.page] < page_size { continue }
+    if gap_in_page(@occupancy, edit @room, share.page, size) is some(gap) { return gap }
+  }
+
+  none
+}
+
+fn gap_in_page(occupancy: Occupancy, edit room: Ranking, page: Size, size: Size) -> Span? {
+  gap = occupancy.find_gap(size, Span.of_page(page))
+  if gap is none { room.set(page, size - grain) }
+  gap
+}
+
+// A span that starts a page, and touches only empty ones.
+fn Layout.empty_run(self, size: Size) -> Span? {
+  var first = try @empty_pages.first_from(0), next = first + 1
+  while (next - first) * page_size < size {
+    page = try @empty_pages.first_from(next)
+    if page != next { first = page }
+    next = page + 1
+  }
+
+  Span(first * page_size, size)
+}

@@ -1,0 +1,47 @@
+// Adds a value where the layout chooses, and returns its first page.
+fn Layout.put(edit self, size: Size, group: Int, can_lock: Bool = true) -> Size? {
+  span = try @choose(size, Group(group), can_lock)
+  @add(span, Group(group))
+  span.first_page()
+}
+
+test "each group gets a page of its own while there are some" {
+  var layout = Layout(3)
+  expect [7, 8, 7, 9, 8].map(group => layout.put(16, group)) == [0, 1, 0, 2, 1]
+}
+
+test "then a new group joins the roomiest page, and stays together there" {
+  var layout = Layout(2)
+  expect layout.put(800, 1) == 0 and layout.put(400, 2) == 1
+  expect layout.put(800, 3) == 1 and layout.put(8, 3) == 1
+  expect layout.put(8, 4) == 0
+}
+
+test "a group that had to share gets an empty page once there is one" {
+  var layout = Layout(2)
+  expect layout.put(800, 1) == 0 and layout.put(8, 2) == 1 and layout.put(8, 3) == 1
+  layout.remove(Span(0, 800), Group(1))
+  expect layout.put(8, 3) == 0 and layout.put(8, 3) == 0
+}
+
+test "a page in use is shared if no other can be locked" {
+  var layout = Layout(2)
+  expect layout.put(8, 1) == 0 and layout.put(8, 2, can_lock: false) == 0
+}
+
+test "a roomy page that's too fragmented is passed over, until it's freed up" {
+  var layout = Layout(2)
+  layout.add(Span(2048, 8), Group(1))
+  layout.add(Span(1000, 8), Group(1))
+  layout.add(Span(page_size, 1024), Group(2))
+  expect layout.put(3000, 3) == 1 and layout.put(3000, 4) is none
+  layout.remove(Span(2048, 8), Group(1))
+  expect layout.put(3000, 4) == 0
+}
+
+test "a large value takes the first run of empty pages that's long enough" {
+  var layout = Layout(5)
+  layout.add(Span(page_size, 8), Group(1))
+  expect layout.put(page_size + 8, 2) == 2
+  expect layout.put(8, 2) == 3
+}
