@@ -99,6 +99,17 @@ pub fn SecretHeap.write<R: Owned, E>(
   @vault.write(span, (edit bytes) => change(edit bytes[..size]))
 }
 
+// Cuts the value short or pads it with zeros, and wipes whatever it leaves behind. The handle stays
+// the same. Only the growth has to fit in the allowance, and shrinking always succeeds.
+pub fn SecretHeap.resize(edit self, handle: Handle, size: Size) fails HeapError {
+  Value { span, size: old_size, .. } = @value(handle)
+  growth = footprint(size) - span.size()
+  if growth > @free_bytes() { fail HeapError.allowance_used_up }
+  if growth > 0 { @grow(handle.id, footprint(size)) }
+  if size < old_size { @shrink(handle.id, size) }
+  @values.at(handle.id).size = size
+}
+
 // Wipes the value, and unlocks any page that's left empty.
 pub fn SecretHeap.free(edit self, handle: Handle) fails HeapError {
   span = @value(handle).span

@@ -40,6 +40,7 @@ test "a freed value's handle doesn't open the value that takes its place" {
   fresh = heap.keep("0815")
   expect heap.holds(stale, "0815") fails HeapError.already_freed
   expect heap.write(stale, (edit bytes) => bytes.fill(1)) fails HeapError.already_freed
+  expect heap.resize(stale, 0) fails HeapError.already_freed
   expect heap.free(stale) fails HeapError.already_freed
   expect heap.holds(fresh, "0815")
 }
@@ -83,4 +84,41 @@ test "scattered free bytes are joined, and the values that move leave no copies"
   expect heap.free_bytes() == 0 and heap.bytes_present() == page_size / 2
   expect heap.read(large, bytes => bytes.all(byte => byte == 0))
   for (handle, code) in kept { expect heap.holds(handle, code) }
+}
+
+test "shrinking wipes the tail, which growing doesn't bring back" {
+  var heap = SecretHeap(1)
+  password = heap.keep("swordfish")
+  size = each(0, 5, 8)
+  heap.resize(password, size)
+  expect heap.bytes_present() == size
+  heap.resize(password, 9)
+  expect heap.holds(password, "swordfish".first_bytes(size) + "\0".repeat(9 - size))
+}
+
+test "shrinking unlocks the pages that a value no longer reaches" {
+  var heap = SecretHeap(3)
+  key = heap.keep("k".repeat(3 * page_size))
+  heap.resize(key, 10)
+  expect heap.locked_pages() == 1 and heap.bytes_present() == 10
+}
+
+test "a value that outgrows its place moves, and leaves no copy" {
+  var heap = SecretHeap(1)
+  code = heap.keep("4711")
+  _ = heap.allocate(8, booking)
+  heap.resize(code, 9)
+  expect address_of(heap, code) == 16 and heap.bytes_present() == 4
+  expect heap.holds(code, "4711\0\0\0\0\0")
+}
+
+test "a value can grow into the whole of the remaining allowance, and no further" {
+  var heap = SecretHeap(2)
+  first = heap.keep("first")
+  middle = heap.keep("middle")
+  last = heap.keep("last", other_booking)
+  expect heap.resize(middle, 2 * page_size - 15) fails HeapError.allowance_used_up
+  expect heap.resize(middle, 1 << 56) fails HeapError.allowance_used_up
+  heap.resize(middle, 2 * page_size - 16)
+  expect heap.holds(first, "first") and heap.holds(last, "last") and heap.bytes_present() == 15
 }

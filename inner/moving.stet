@@ -1,6 +1,39 @@
-// Moves values within the region.
+// Moves and resizes values within the region.
 
 part of secretheap
+
+fn SecretHeap.shrink(edit self, id: Id<Value>, size: Size) {
+  span = @values.at(id).span
+  @vault.wipe(Span { start: span.start + size, end: span.end })
+  @relocate(id, Span(span.start, footprint(size)))
+  @give_back_empty_pages(span)
+}
+
+// Lengthens a value's span. The region has to have enough free bytes for the difference.
+fn SecretHeap.grow(edit self, id: Id<Value>, needed: Size) fails HeapError {
+  Value { span, group, .. } = @values.at(id)
+
+  // Staying put opens no page. But spilling onto another one would expose it at each access.
+  in_place = Span(span.start, needed)
+  if in_place.last_page() == span.last_page()
+      and @layout.occupancy.next_taken(span.end, in_place.end) == in_place.end {
+    @relocate(id, in_place)
+    return
+  }
+
+  // The new place may overlap the old one, so a value needn't fit twice.
+  @layout.remove(span, group)
+  place = @find_place(needed, group)
+  @layout.add(span, group)
+  if place is some(target) {
+    @relocate(id, target)
+    @give_back_empty_pages(span)
+    return
+  }
+
+  gap = @open_gap(span.end, needed - span.size())
+  @relocate(id, Span { start: gap.start - span.size(), end: gap.end })
+}
 
 // Slides the values around `at` aside until there's a gap of `size` bytes between those that were
 // before it and those that were after. The region has to have that many bytes free, and `at` can't
@@ -13,14 +46,14 @@ fn SecretHeap.open_gap(edit self, at: Size, size: Size) -> Span fails HeapError 
   var start = window.start, end = window.end
   for id in @values_between(window.start, at) {
     target = Span(start, @values.at(id).span.size())
-    @slide(id, target)
+    @relocate(id, target)
     start = target.end
   }
 
   for id in reverse @values_between(at, window.end) {
     length = @values.at(id).span.size()
     end -= length
-    @slide(id, Span(end, length))
+    @relocate(id, Span(end, length))
   }
 
   Span { start, end }
@@ -38,10 +71,12 @@ fn SecretHeap.values_between(self, start: Size, end: Size) -> List<Id<Value>> {
   ids
 }
 
-fn SecretHeap.slide(edit self, id: Id<Value>, target: Span) {
+// Gives a value a new span, whose pages are guarded. If that starts elsewhere, the bytes move and
+// their old place is wiped, so it can't be any shorter.
+fn SecretHeap.relocate(edit self, id: Id<Value>, target: Span) {
   source = @values.at(id).span
   if source == target { return }
-  @vault.move(source, target)
+  if source.start != target.start { @vault.move(source, Span(target.start, source.size())) }
   @move_out(id)
   @move_in(id, target)
 }

@@ -13,7 +13,13 @@ type Length = short(u8) | medium(u8) | long(u8)
 type Guest = ann | bo | cy | di | ed
 
 // A step's u8 picks one of the live values.
-type Step = store(Length, Guest) | free(u8) | overwrite(u8) | read(u8) | limit_locks(u8)
+type Step =
+  | store(Length, Guest)
+  | resize(u8, Length)
+  | free(u8)
+  | overwrite(u8)
+  | read(u8)
+  | limit_locks(u8)
 
 data Stored { handle: Handle, bytes: List<u8>, guest: Guest }
 
@@ -69,6 +75,9 @@ fn Model.is_granted(
 fn Model.take_step(edit self, edit heap: SecretHeap, step: Step, salt: Int) {
   match step {
     :store(length, guest) => @store(edit heap, secret_bytes(length.bytes(), salt), guest)
+    :resize(choice, length) => if @pick(choice) is some(at) {
+      @resize(edit heap, at, length.bytes())
+    }
     :free(choice) => if @pick(choice) is some(at) {
       handle = @live.remove(at).handle
       heap.free(handle)
@@ -102,6 +111,17 @@ fn Model.store(edit self, edit heap: SecretHeap, bytes: [u8], guest: Guest) {
   if not preferred.is_empty() {
     start = address_of(heap, handle)
     expect preferred.has(start / page) and start % page + space_for(bytes.size) <= page
+  }
+}
+
+fn Model.resize(edit self, edit heap: SecretHeap, at: Size, size: Size) {
+  handle = @live[at].handle
+  extra = space_for(size) - space_for(@live[at].bytes.size)
+  if @is_granted(edit heap, extra, (edit it) => it.resize(handle, size)) {
+    @live[at].bytes.truncate(size)
+    @live[at].bytes.grow_to(size, 0)
+  } else {
+    expect extra > 0
   }
 }
 
@@ -174,8 +194,9 @@ fn random_step(edit rng: random.Rng) -> Step {
 
   choice = u8(rng.below(256))
   match rng.below(40) {
-    0..=17 => :store(length, Guest.all[rng.below(5)])
-    18..=29 => :free(choice)
+    0..=13 => :store(length, Guest.all[rng.below(5)])
+    14..=20 => :resize(choice, length)
+    21..=29 => :free(choice)
     30..=33 => :overwrite(choice)
     34..=38 => :read(choice)
     else => :limit_locks(choice)
