@@ -89,6 +89,18 @@ pub fn SecretHeap.read<R: Owned, E>(edit self, handle: Handle, look: fn([u8]) ->
   @vault.read(span, bytes => look(bytes[..size]))
 }
 
+// Lends several values at once, in the order of their handles, so that they can be compared or
+// combined without being copied out.
+pub fn SecretHeap.read_together<R: Owned, E>(
+  edit self,
+  handles: [Handle],
+  look: fn([[u8]]) -> R fails E,
+) -> R fails E | HeapError {
+  spans = handles.map(handle => @value(handle).span)
+  sizes = handles.map(handle => @value(handle).size)
+  @vault.read_all(spans, views => look(List.filled_by(views.size, i => views[i][..sizes[i]])))
+}
+
 // Like `read`, but the value can be changed in place. If `change` fails, its edits are kept.
 pub fn SecretHeap.write<R: Owned, E>(
   edit self,

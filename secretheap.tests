@@ -122,3 +122,13 @@ test "a value can grow into the whole of the remaining allowance, and no further
   heap.resize(middle, 2 * page_size - 16)
   expect heap.holds(first, "first") and heap.holds(last, "last") and heap.bytes_present() == 15
 }
+
+test "values can be compared in one access, unless one has been freed" {
+  var heap = SecretHeap(2)
+  code = heap.keep("4711")
+  typed = heap.keep("4711", other_booking)
+  expect heap.read_together([code, typed], both => both[0] == both[1])
+  heap.free(typed)
+  expect heap.read_together([code, typed], both => both.size) fails HeapError.already_freed
+  expect not has_open_page(heap)
+}

@@ -58,6 +58,27 @@ pub fn Memory.protect(edit self, span: Span, access: Access) {
   for page in span.first_page()..span.last_page() + 1 { @pages[page].access = access }
 }
 
+pub fn Memory.protect_all(edit self, spans: [Span], access: Access) {
+  claim @bytes == old @bytes and is_protected(@pages, old @pages, spans, access)
+
+  for done, span in spans {
+    invariant is_protected(@pages, old @pages, spans[..done], access)
+
+    @protect(span, access)
+  }
+}
+
+// Whether the pages that the spans touch were given this access, and nothing else changed.
+spec fn is_protected(after: [Page], before: [Page], spans: [Span], access: Access) -> Bool {
+  after.size == before.size and every number, page in before {
+    is_touched = any span in spans {
+      span.start / page_size <= number <= (span.end - 1) / page_size
+    }
+
+    after[number] == if is_touched { Page { ..page, access } } else { page }
+  }
+}
+
 pub fn Memory.can_read(self, span: Span) -> Bool {
   every page in span.first_page()..span.last_page() + 1 { @pages[page].access != :closed }
 }
@@ -66,6 +87,7 @@ pub fn Memory.can_write(self, span: Span) -> Bool {
   every page in span.first_page()..span.last_page() + 1 { @pages[page].access == :writable }
 }
 
+// allow(slow-guard): this is the simulated fault check, which takes one step per page.
 pub fn Memory.view(self, span: Span) -> [u8] {
   require @can_read(span)
 

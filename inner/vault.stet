@@ -55,6 +55,19 @@ pub fn Vault.read<R: Owned, E>(edit self, span: Span, look: fn([u8]) -> R fails 
   answer
 }
 
+pub fn Vault.read_all<R: Owned, E>(edit self, spans: [Span], look: fn([[u8]]) -> R fails E) -> R
+    fails E {
+  @memory.protect_all(spans, :readable)
+  answer = look(spans.map(span => @memory.view(span))) catch failure {
+    @memory.protect_all(spans, :closed)
+    fail failure
+  }
+
+  @memory.protect_all(spans, :closed)
+  answer
+}
+
+// allow(slow-guard): it takes one step per page, and is the last check before a secret is written.
 pub fn Vault.write<R: Owned, E>(edit self, span: Span, change: fn(edit [u8]) -> R fails E) -> R
     fails E {
   require @guards(span)
@@ -81,6 +94,7 @@ pub fn Vault.wipe(edit self, span: Span) {
 }
 
 // Moves bytes straight from one place to the other, with no buffer between. They may overlap.
+// allow(slow-guard): as for `write`.
 pub fn Vault.move(edit self, source: Span, target: Span) {
   require source.size() == target.size(), @guards(target)
 

@@ -27,6 +27,8 @@ test "a failed access closes its pages" {
   var vault = vault_with_code()
   expect vault.read(code_span, _ => { fail Interrupted {} }) fails Interrupted {}
   expect vault.memory.pages.all(page => page.access == :closed)
+  expect vault.read_all([code_span, Span(0, 1)], _ => { fail Interrupted {} }) fails Interrupted {}
+  expect vault.memory.pages.all(page => page.access == :closed)
   expect vault.write(code_span, (edit _) => { fail Interrupted {} }) fails Interrupted {}
   expect vault.memory.pages.all(page => page.access == :closed)
 }

@@ -19,6 +19,7 @@ type Step =
   | free(u8)
   | overwrite(u8)
   | read(u8)
+  | read_together(u8, u8)
   | limit_locks(u8)
 
 data Stored { handle: Handle, bytes: List<u8>, guest: Guest }
@@ -90,6 +91,11 @@ fn Model.take_step(edit self, edit heap: SecretHeap, step: Step, salt: Int) {
     }
     :read(choice) => if @pick(choice) is some(at) {
       expect heap.read(@live[at].handle, bytes => bytes == @live[at].bytes[..])
+    }
+    :read_together(a, b) => {
+      values = [a, b].filter_map(choice => @pick(choice)).map(at => @live[at])
+      seen = heap.read_together(values.map(value => value.handle), all => all.map(x => copy x))
+      expect seen == values.map(value => value.bytes)
     }
     :limit_locks(n) => {
       @lock_limit = if n % 2 == 0 { page_count } else { Int(n) / 2 % page_count }
@@ -198,7 +204,8 @@ fn random_step(edit rng: random.Rng) -> Step {
     14..=20 => :resize(choice, length)
     21..=29 => :free(choice)
     30..=33 => :overwrite(choice)
-    34..=38 => :read(choice)
+    34..=35 => :read(choice)
+    36..=38 => :read_together(choice, u8(rng.below(256)))
     else => :limit_locks(choice)
   }
 }
