@@ -24,3 +24,5 @@
   into a second page only if values had to slide to make room.
 - A larger value takes a run of empty pages if there is one, and otherwise any gap.
 - Groups that had to share a page aren't moved apart later, since a move would expose them.
+- The audit's times are in whole microseconds of the monotonic clock, so a quick access may add an
+  opening and no time.

@@ -4,9 +4,10 @@
 
 pub module
 
-part inner/moving
+part inner/auditing, inner/moving
 
 import idmap { Id, IdMap }
+import ./inner/exposure { Meter, Meters }
 import ./inner/layout { Layout }
 import ./inner/occupancy { grain }
 import ./inner/span { Span }
@@ -19,9 +20,12 @@ pub const page_size = addresses.page_size
 // same page, and different groups on different pages, while it has room to.
 pub type Group = layout.Group
 
+// How many times a value was readable (`openings`), and for how long in all (`time`).
+pub type Exposure = exposure.Exposure
+
 // Refers to a value until it's freed, and to nothing afterward. Nothing ties a handle to one heap,
 // so use it only with the heap that it came from.
-pub type Handle { id: Id<Value> }
+pub type Handle { id: Id<Value>, serial: Int }
 
 Handle is Equal
 
@@ -40,8 +44,15 @@ HeapError is Shown {
   }
 }
 
-// The span is the value's size rounded up to whole grains, and the bytes past its size are zeros.
-type Value { span: Span, size: Size, group: Group }
+type Value {
+  span: Span,  // It's a whole number of grains, and the bytes past `size` are zeros.
+  size: Size,
+  group: Group,
+  label: Text,
+  serial: Int,  // How many values were made before this one.
+  accessed: Meter = Meter(),
+  meter_offset: Exposure = Exposure {},  // The value's exposure, less its span's meter reading.
+}
 
 // It's unique, so an assignment can't copy the secrets.
 pub unique type SecretHeap {
@@ -49,6 +60,9 @@ pub unique type SecretHeap {
   layout: Layout,
   values: IdMap<Value>,
   starting_at: List<Id<Value>>,  // For each grain, the value that most recently started there.
+  meters: Meters,
+  freed: List<AuditEntry> = [],
+  made_count: Int = 0,
 }
 
 // The heap will lock at most `allowance_pages` pages, and each only while a value is on it.
@@ -58,6 +72,7 @@ pub fn SecretHeap.new(allowance_pages: Size) -> SecretHeap {
     layout: Layout(allowance_pages),
     values: IdMap(),
     starting_at: List.filled(allowance_pages * page_size / grain, Id<Value>.from_number(0)),
+    meters: Meters(allowance_pages),
   }
 }
 
@@ -65,28 +80,33 @@ pub fn SecretHeap.new(allowance_pages: Size) -> SecretHeap {
 pub fn footprint(size: Size) -> Size { max(size, 1).round_up(grain) }
 
 // Moves a secret into the heap, and wipes `source`. If this fails, `source` is left as it was.
-pub fn SecretHeap.store(edit self, edit source: [u8], group: Group) -> Handle fails HeapError {
-  handle = @allocate(source.size, group)
+// The label is for the audit. It's kept in ordinary memory, so put nothing secret in it.
+pub fn SecretHeap.store(edit self, edit source: [u8], group: Group, label: Str = "") -> Handle
+    fails HeapError uses Clock {
+  handle = @allocate(source.size, group, label)
   @write(handle, (edit bytes) => bytes.copy_from(source))
   source.fill(0)
   handle
 }
 
 // Makes a value of `size` zeros, so that `write` can produce a secret in place.
-pub fn SecretHeap.allocate(edit self, size: Size, group: Group) -> Handle fails HeapError {
+pub fn SecretHeap.allocate(edit self, size: Size, group: Group, label: Str = "") -> Handle
+    fails HeapError uses Clock {
   needed = footprint(size)
   if needed > @free_bytes() { fail HeapError.allowance_used_up }
   span = @find_place(needed, group) else @open_gap(@layout.where_to_slide(needed), needed)
-  id = @values.add(Value { span, size, group })
+  serial = @made_count
+  @made_count += 1
+  id = @values.add(Value { span, size, group, label, serial })
   @move_in(id, span)
-  Handle { id }
+  Handle { id, serial }
 }
 
 // Lends the value to `look`. Its pages are readable until that returns or fails.
 pub fn SecretHeap.read<R: Owned, E>(edit self, handle: Handle, look: fn([u8]) -> R fails E) -> R
-    fails E | HeapError {
+    fails E | HeapError uses Clock {
   Value { span, size, .. } = @value(handle)
-  @vault.read(span, bytes => look(bytes[..size]))
+  @opening([span], [handle], (edit vault) => vault.read(span, bytes => look(bytes[..size])))
 }
 
 // Lends several values at once, in the order of their handles, so that they can be compared or
@@ -95,10 +115,12 @@ pub fn SecretHeap.read_together<R: Owned, E>(
   edit self,
   handles: [Handle],
   look: fn([[u8]]) -> R fails E,
-) -> R fails E | HeapError {
+) -> R fails E | HeapError uses Clock {
   spans = handles.map(handle => @value(handle).span)
   sizes = handles.map(handle => @value(handle).size)
-  @vault.read_all(spans, views => look(List.filled_by(views.size, i => views[i][..sizes[i]])))
+  @opening(spans, handles, (edit vault) => {
+    vault.read_all(spans, views => look(List.filled_by(views.size, i => views[i][..sizes[i]])))
+  })
 }
 
 // Like `read`, but the value can be changed in place. If `change` fails, its edits are kept.
@@ -106,14 +128,16 @@ pub fn SecretHeap.write<R: Owned, E>(
   edit self,
   handle: Handle,
   change: fn(edit [u8]) -> R fails E,
-) -> R fails E | HeapError {
+) -> R fails E | HeapError uses Clock {
   Value { span, size, .. } = @value(handle)
-  @vault.write(span, (edit bytes) => change(edit bytes[..size]))
+  @opening([span], [handle], (edit vault) => {
+    vault.write(span, (edit bytes) => change(edit bytes[..size]))
+  })
 }
 
 // Cuts the value short or pads it with zeros, and wipes whatever it leaves behind. The handle stays
 // the same. Only the growth has to fit in the allowance, and shrinking always succeeds.
-pub fn SecretHeap.resize(edit self, handle: Handle, size: Size) fails HeapError {
+pub fn SecretHeap.resize(edit self, handle: Handle, size: Size) fails HeapError uses Clock {
   Value { span, size: old_size, .. } = @value(handle)
   growth = footprint(size) - span.size()
   if growth > @free_bytes() { fail HeapError.allowance_used_up }
@@ -123,9 +147,10 @@ pub fn SecretHeap.resize(edit self, handle: Handle, size: Size) fails HeapError 
 }
 
 // Wipes the value, and unlocks any page that's left empty.
-pub fn SecretHeap.free(edit self, handle: Handle) fails HeapError {
+pub fn SecretHeap.free(edit self, handle: Handle) fails HeapError uses Clock {
   span = @value(handle).span
-  @vault.wipe(span)
+  @wipe(span)
+  @freed.push(@audit_entry(handle.id, is_freed: true))
   @move_out(handle.id)
   @give_back_empty_pages(span)
   _ = @values.remove(handle.id)
@@ -164,15 +189,22 @@ fn SecretHeap.find_place(edit self, size: Size, group: Group) -> Span? {
 fn SecretHeap.move_in(edit self, id: Id<Value>, span: Span) {
   edit value = @values.at(id)
   value.span = span
+  value.meter_offset = value.meter_offset.minus(@meters.reading(span))
+  @meters.watch(span)
   @layout.add(span, value.group)
   @starting_at[span.start / grain] = id
 }
 
 fn SecretHeap.move_out(edit self, id: Id<Value>) {
-  value = @values.at(id)
+  edit value = @values.at(id)
+  value.meter_offset = value.meter_offset.plus(@meters.reading(value.span))
+  @meters.stop_watching(value.span)
   @layout.remove(value.span, value.group)
 }
 
+fn SecretHeap.wipe(edit self, span: Span) { @opening([span], [], (edit vault) => vault.wipe(span)) }
+
+// No value is on these pages, so opening them exposes none.
 fn SecretHeap.give_back_empty_pages(edit self, vacated: Span) {
   for page in vacated.first_page()..=vacated.last_page() {
     if @layout.occupancy.is_page_empty(page) { @vault.give_back(page) }

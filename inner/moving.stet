@@ -4,7 +4,7 @@ part of secretheap
 
 fn SecretHeap.shrink(edit self, id: Id<Value>, size: Size) {
   span = @values.at(id).span
-  @vault.wipe(Span { start: span.start + size, end: span.end })
+  @wipe(Span { start: span.start + size, end: span.end })
   @relocate(id, Span(span.start, footprint(size)))
   @give_back_empty_pages(span)
 }
@@ -76,7 +76,11 @@ fn SecretHeap.values_between(self, start: Size, end: Size) -> List<Id<Value>> {
 fn SecretHeap.relocate(edit self, id: Id<Value>, target: Span) {
   source = @values.at(id).span
   if source == target { return }
-  if source.start != target.start { @vault.move(source, Span(target.start, source.size())) }
+  if source.start != target.start {
+    copied = Span(target.start, source.size())
+    @opening([source, copied], [], (edit vault) => vault.move(source, copied))
+  }
+
   @move_out(id)
   @move_in(id, target)
 }

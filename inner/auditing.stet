@@ -1,0 +1,62 @@
+// Times each opening of a page, and reports what it exposed.
+
+part of secretheap
+
+pub data AuditEntry {
+  handle: Handle,
+  label: Text,
+  group: Group,
+  is_freed: Bool,
+
+  // Whenever a page that the value was on was open, whether to access, move or wipe any value.
+  exposed: Exposure,
+
+  // The part of that which was this value's own accesses, including the one that stored it.
+  accessed: Exposure,
+}
+
+// Reports on every value, oldest first. That includes freed ones, until `forget_freed` is called.
+pub fn SecretHeap.audit(self) -> List<AuditEntry> {
+  var entries = copy @freed
+  for id in @values.ids() { entries.push(@audit_entry(id, is_freed: false)) }
+  entries.sort_by_int(entry => entry.handle.serial)
+  entries
+}
+
+// Drops freed values from later audits. Until then, each keeps an entry in ordinary memory.
+pub fn SecretHeap.forget_freed(edit self) { @freed.clear() }
+
+fn SecretHeap.audit_entry(self, id: Id<Value>, is_freed: Bool) -> AuditEntry {
+  value = @values.at(id)
+  AuditEntry {
+    handle: Handle { id, serial: value.serial },
+    label: value.label,
+    group: value.group,
+    is_freed,
+    exposed: @meters.reading(value.span).plus(value.meter_offset),
+    accessed: value.accessed.total,
+  }
+}
+
+// Every call of the vault that opens a value's page goes through here, with the spans that it
+// opens, and the values that it lends to the heap's user.
+fn SecretHeap.opening<R: Owned, E>(
+  edit self,
+  spans: [Span],
+  lent: [Handle],
+  work: fn(edit Vault) -> R fails E,
+) -> R fails E {
+  start = Clock.monotonic()
+  answer = work(edit @vault) catch failure {
+    @record_opening(spans, lent, Clock.monotonic() - start)
+    fail failure
+  }
+
+  @record_opening(spans, lent, Clock.monotonic() - start)
+  answer
+}
+
+fn SecretHeap.record_opening(edit self, spans: [Span], lent: [Handle], time: Duration) {
+  opening = @meters.record(spans, time)
+  for handle in lent { @values.at(handle.id).accessed.add(opening) }
+}

@@ -1,0 +1,74 @@
+// Measures how long each value's pages were open.
+//
+// A page can hold hundreds of values, so an opening isn't charged to each of them. It's added to
+// the page's meter, and a value's exposure is how far that has advanced while the value was there.
+// A value on several pages is exposed when any of them is open, so it gets a meter of its own.
+
+import ./span { Span }
+
+// How many times something was readable, and for how long in all.
+pub data Exposure { openings: Int = 0, time: Duration = 0s }
+
+pub fn Exposure.plus(self, other: Exposure) -> Exposure {
+  Exposure { openings: @openings + other.openings, time: @time + other.time }
+}
+
+pub fn Exposure.minus(self, other: Exposure) -> Exposure {
+  Exposure { openings: @openings - other.openings, time: @time - other.time }
+}
+
+// One period in which some pages were open. No two overlap, and they're numbered from 1.
+pub type Opening { number: Int, time: Duration }
+
+pub type Meter { pub readonly total: Exposure = Exposure {}, last_opening: Int = 0 }
+
+// An opening counts once, however many of its spans lead to this meter.
+pub fn Meter.add(edit self, opening: Opening) {
+  if opening.number == @last_opening { return }
+  @last_opening = opening.number
+  @total = @total.plus(Exposure { openings: 1, time: opening.time })
+}
+
+pub fn Meter.new() -> Meter { Meter {} }
+
+// At most one value runs on from a page into the next, and at most one runs into it.
+type PageMeters {
+  inside: Meter = Meter {},
+  running_on: Meter = Meter {},
+  running_in_from: Size? = none,  // The page where that value starts.
+}
+
+pub type Meters { pages: List<PageMeters>, opening_count: Int }
+
+pub fn Meters.new(page_count: Size) -> Meters {
+  Meters { pages: List.filled(page_count, PageMeters {}), opening_count: 0 }
+}
+
+// Records that the pages of these spans were open together.
+pub fn Meters.record(edit self, spans: [Span], time: Duration) -> Opening {
+  @opening_count += 1
+  opening = Opening { number: @opening_count, time }
+  for span in spans {
+    for page in span.first_page()..=span.last_page() {
+      @pages[page].inside.add(opening)
+      @pages[page].running_on.add(opening)
+      if @pages[page].running_in_from is some(first) { @pages[first].running_on.add(opening) }
+    }
+  }
+
+  opening
+}
+
+// Only the difference between two readings means anything, and only while the span is watched.
+pub fn Meters.reading(self, span: Span) -> Exposure {
+  meters = @pages[span.first_page()]
+  if span.first_page() == span.last_page() { meters.inside.total } else { meters.running_on.total }
+}
+
+pub fn Meters.watch(edit self, span: Span) { @link_later_pages(span, span.first_page()) }
+
+pub fn Meters.stop_watching(edit self, span: Span) { @link_later_pages(span, none) }
+
+fn Meters.link_later_pages(edit self, span: Span, first: Size?) {
+  for page in span.first_page() + 1..=span.last_page() { @pages[page].running_in_from = first }
+}
