@@ -1,8 +1,9 @@
 // Runs the heap beside a plain list of byte strings, and inspects the whole region after each step.
 
 import random
-import secretheap { Group, Handle, HeapError, SecretHeap }
+import secretheap { Exposure, Group, Handle, HeapError, SecretHeap }
 import secretheap { address_of, has_open_page, is_page_locked, raw_region }
+import tasks
 
 const page = 4096
 const page_count = 4
@@ -22,9 +23,19 @@ type Step =
   | read_together(u8, u8)
   | limit_locks(u8)
 
-data Stored { handle: Handle, bytes: List<u8>, guest: Guest }
+data Stored {
+  handle: Handle,
+  bytes: List<u8>,
+  guest: Guest,
+  start: Int,
+  exposed: Exposure = Exposure {},
+  accessed: Exposure = Exposure {},
+}
 
-type Model { live: List<Stored> = [], freed: List<Handle> = [], lock_limit: Int = page_count }
+// The first and last page of some bytes.
+type Pages = (Int, Int)
+
+type Model { live: List<Stored> = [], freed: List<Stored> = [], lock_limit: Int = page_count }
 
 fn Length.bytes(self) -> Size {
   match self {
@@ -42,6 +53,58 @@ fn space_for(size: Int) -> Int {
 fn secret_bytes(size: Size, salt: Int) -> List<u8> {
   pattern = List.filled_by(251, i => u8(1 + (i + salt) % 255))
   copy pattern.repeat(size / 251 + 1)[..size]
+}
+
+fn pages_of(start: Int, space: Int) -> Pages { (start / page, (start + space - 1) / page) }
+
+fn Stored.pages(self) -> Pages { pages_of(@start, space_for(@bytes.size)) }
+
+fn Stored.is_on(self, open: [Pages]) -> Bool {
+  open.any(((first, last)) => first <= @pages().1 and @pages().0 <= last)
+}
+
+fn add_opening(edit exposure: Exposure, time: Duration) {
+  exposure.openings += 1
+  exposure.time += time
+}
+
+fn Model.open(edit self, open: [Pages], time: Duration = 0s) {
+  for edit value in @live {
+    if value.is_on(open) { add_opening(edit value.exposed, time) }
+  }
+}
+
+fn Model.access(edit self, positions: [Size], time: Duration) {
+  @open(positions.map(at => @live[at].pages()), time)
+  for at in Set.of(positions) { add_opening(edit @live[at].accessed, time) }
+}
+
+// Each move is an opening of the old and new pages. That gives an exact count for the values that
+// stayed. For one that moved, the count depends on the order of the moves, so it only has limits.
+// `written` is what the same request opened afterward, which the caller goes on to record.
+fn Model.follow_moves(edit self, heap: SecretHeap, written: [Pages]) {
+  var moves = List<[Pages; 2]>()
+  for value in @live {
+    start = address_of(heap, value.handle)
+    if start != value.start {
+      moves.push([value.pages(), pages_of(start, space_for(value.bytes.size))])
+    }
+  }
+
+  if moves.is_empty() { return }
+  audit = heap.audit()
+  for edit value in @live {
+    start = address_of(heap, value.handle)
+    if start == value.start {
+      value.exposed.openings += moves.count(move => value.is_on(move))
+    } else {
+      entry = audit.first_where(it => it.handle == value.handle) else panic("it's not audited")
+      value.start = start
+      reported = entry.exposed.openings - Int(value.is_on(written))
+      expect 1 <= reported - value.exposed.openings <= moves.size
+      value.exposed.openings = reported
+    }
+  }
 }
 
 fn Model.room(self) -> Int {
@@ -74,28 +137,40 @@ fn Model.is_granted(
 }
 
 fn Model.take_step(edit self, edit heap: SecretHeap, step: Step, salt: Int) {
+  time = (salt + 1) * 1ms
   match step {
     :store(length, guest) => @store(edit heap, secret_bytes(length.bytes(), salt), guest)
     :resize(choice, length) => if @pick(choice) is some(at) {
       @resize(edit heap, at, length.bytes())
     }
     :free(choice) => if @pick(choice) is some(at) {
-      handle = @live.remove(at).handle
-      heap.free(handle)
-      @freed.push(handle)
+      heap.free(@live[at].handle)
+      @open([@live[at].pages()])
+      @freed.push(@live.remove(at))
     }
     :overwrite(choice) => if @pick(choice) is some(at) {
       edit value = @live[at]
       value.bytes = secret_bytes(value.bytes.size, salt)
       heap.write(value.handle, (edit bytes) => bytes.copy_from(value.bytes))
+      @access([at], 0s)
     }
     :read(choice) => if @pick(choice) is some(at) {
-      expect heap.read(@live[at].handle, bytes => bytes == @live[at].bytes[..])
+      expect heap.read(@live[at].handle, bytes => {
+        _ = tasks.sleep(time)
+        bytes == @live[at].bytes[..]
+      })
+
+      @access([at], time)
     }
     :read_together(a, b) => {
-      values = [a, b].filter_map(choice => @pick(choice)).map(at => @live[at])
-      seen = heap.read_together(values.map(value => value.handle), all => all.map(x => copy x))
-      expect seen == values.map(value => value.bytes)
+      positions = [a, b].filter_map(choice => @pick(choice))
+      seen = heap.read_together(positions.map(at => @live[at].handle), all => {
+        _ = tasks.sleep(time)
+        all.map(bytes => copy bytes)
+      })
+
+      expect seen == positions.map(at => @live[at].bytes)
+      @access(positions, time)
     }
     :limit_locks(n) => {
       @lock_limit = if n % 2 == 0 { page_count } else { Int(n) / 2 % page_count }
@@ -113,9 +188,11 @@ fn Model.store(edit self, edit heap: SecretHeap, bytes: [u8], guest: Guest) {
 
   expect source == if is_granted { List.filled(bytes.size, u8(0)) } else { copy bytes }
   handle = handles.first() else return
-  @live.push(Stored { handle, bytes, guest })
+  start = address_of(heap, handle)
+  @follow_moves(heap, [pages_of(start, space_for(bytes.size))])
+  @live.push(Stored { handle, bytes, guest, start })
+  @access([@live.size - 1], 0s)
   if not preferred.is_empty() {
-    start = address_of(heap, handle)
     expect preferred.has(start / page) and start % page + space_for(bytes.size) <= page
   }
 }
@@ -124,6 +201,12 @@ fn Model.resize(edit self, edit heap: SecretHeap, at: Size, size: Size) {
   handle = @live[at].handle
   extra = space_for(size) - space_for(@live[at].bytes.size)
   if @is_granted(edit heap, extra, (edit it) => it.resize(handle, size)) {
+    @follow_moves(heap, [])
+    old_size = @live[at].bytes.size
+    if size < old_size {
+      @open([pages_of(@live[at].start + size, space_for(old_size) - size)])
+    }
+
     @live[at].bytes.truncate(size)
     @live[at].bytes.grow_to(size, 0)
   } else {
@@ -178,6 +261,18 @@ fn Model.inspect(self, heap: SecretHeap) {
   expect heap.swap_image() == blank and heap.crash_dump() == blank
 }
 
+fn Model.check_audit(self, heap: SecretHeap) {
+  audit = heap.audit()
+  for (values, is_freed) in [(@live[..], false), (@freed[..], true)] {
+    reported = audit.filter(entry => entry.is_freed == is_freed)
+    expect reported.size == values.size
+    for value in values {
+      entry = reported.first_where(it => it.handle == value.handle) else panic("it's not audited")
+      expect entry.exposed == value.exposed and entry.accessed == value.accessed
+    }
+  }
+}
+
 fn run(steps: [Step]) {
   var heap = SecretHeap(page_count), model = Model {}
   for number, step in steps {
@@ -185,7 +280,10 @@ fn run(steps: [Step]) {
     model.inspect(heap)
   }
 
-  for handle in model.freed { expect heap.size_of(handle) fails HeapError.already_freed }
+  model.check_audit(heap)
+  for value in model.freed {
+    expect heap.size_of(value.handle) fails HeapError.already_freed
+  }
 }
 
 test "the heap agrees with a plain list" (steps: List<Step>) { run(steps) }
