@@ -45,14 +45,14 @@ HeapError is Shown {
 }
 
 type Value {
-  span: Span,  // It's a whole number of grains, and the bytes past `size` are zeros.
+  span: Span,  // The bytes past `size` are zeros.
   size: Size,
   group: Group,
   label: Text,
   serial: Int,  // How many values were made before this one.
   accessed: Meter = Meter(),
   meter_offset: Exposure = Exposure {},  // The value's exposure, less its span's meter reading.
-}
+} where size <= span.size() and span.size() % grain == 0
 
 // It's unique, so an assignment can't copy the secrets.
 pub unique type SecretHeap {
@@ -92,6 +92,8 @@ pub fn SecretHeap.store(edit self, edit source: [u8], group: Group, label: Str =
 // Makes a value of `size` zeros, so that `write` can produce a secret in place.
 pub fn SecretHeap.allocate(edit self, size: Size, group: Group, label: Str = "") -> Handle
     fails HeapError uses Clock {
+  claim if fails { identical(@vault, old @vault) }
+
   needed = footprint(size)
   if needed > @free_bytes() { fail HeapError.allowance_used_up }
   span = @find_place(needed, group) else @open_gap(@layout.where_to_slide(needed), needed)
@@ -138,16 +140,26 @@ pub fn SecretHeap.write<R: Owned, E>(
 // Cuts the value short or pads it with zeros, and wipes whatever it leaves behind. The handle stays
 // the same. Only the growth has to fit in the allowance, and shrinking always succeeds.
 pub fn SecretHeap.resize(edit self, handle: Handle, size: Size) fails HeapError uses Clock {
+  claim if fails { identical(@vault, old @vault) }
+  claim if (old @values).get(handle.id) is some(value) and size < value.size {
+    succeeds and @is_blank(value.span.start + size, value.span.end)
+  }
+
   Value { span, size: old_size, .. } = @value(handle)
   growth = footprint(size) - span.size()
   if growth > @free_bytes() { fail HeapError.allowance_used_up }
   if growth > 0 { @grow(handle.id, footprint(size)) }
-  if size < old_size { @shrink(handle.id, size) }
   @values.at(handle.id).size = size
+  if size < old_size { @shrink(handle.id, size) }
 }
 
 // Wipes the value, and unlocks any page that's left empty.
 pub fn SecretHeap.free(edit self, handle: Handle) fails HeapError uses Clock {
+  claim match (old @values).get(handle.id) {
+    some(value) => succeeds and @is_blank(value.span.start, value.span.end)
+    none => fails
+  }
+
   span = @value(handle).span
   @wipe(span)
   @freed.push(@audit_entry(handle.id, is_freed: true))
@@ -165,14 +177,28 @@ pub fn SecretHeap.free_bytes(self) -> Size { @layout.occupancy.free_bytes }
 pub fn SecretHeap.locked_pages(self) -> Size { @vault.memory.locked_count }
 
 // What the simulated system would write to swap space if it evicted every page that it may.
-pub fn SecretHeap.swap_image(self) -> List<u8> { @vault.memory.swap_image() }
+pub fn SecretHeap.swap_image(self) -> List<u8> {
+  claim every byte in result { byte == 0 }
+
+  @vault.memory.swap_image()
+}
 
 // What the simulated system would write to disk if the program crashed now.
-pub fn SecretHeap.crash_dump(self) -> List<u8> { @vault.memory.crash_dump() }
+pub fn SecretHeap.crash_dump(self) -> List<u8> {
+  claim every byte in result { byte == 0 }
+
+  @vault.memory.crash_dump()
+}
 
 // Has the simulated system refuse to lock more than this many pages, as a real one does when other
 // code has used up the process's limit. Pages that are locked already stay locked.
 pub fn SecretHeap.set_lock_limit(edit self, pages: Size) { @vault.set_lock_limit(pages) }
+
+spec fn SecretHeap.is_blank(self, start: Int, end: Int) -> Bool {
+  every at, byte in @vault.memory.bytes {
+    if start <= at < end { byte == 0 }
+  }
+}
 
 fn SecretHeap.value(self, handle: Handle) -> read Value {
   @values.get(handle.id) else fail HeapError.already_freed

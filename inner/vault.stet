@@ -38,6 +38,12 @@ pub fn Vault.guard(edit self, span: Span) -> Bool {
 // Wipes a page and returns its lock to the system. The page should be blank already, but its
 // safety doesn't rest on that.
 pub fn Vault.give_back(edit self, page: Size) {
+  claim before Memory.unlock(memory, unlocked) {
+    every at, byte in memory.bytes {
+      if at / page_size == unlocked { byte == 0 }
+    }
+  }
+
   span = Span.of_page(page)
   @wipe(span)
   @memory.set_dumped(span, true)
