@@ -132,3 +132,13 @@ test "values can be compared in one access, unless one has been freed" {
   expect heap.read_together([code, typed], both => both.size) fails HeapError.already_freed
   expect not has_open_page(heap)
 }
+
+test "an allowance of 8 MiB can be filled, fragmented and refilled" {
+  var heap = SecretHeap(2048)
+  keys = List.filled_by(4096, n => heap.keep("k".repeat(page_size / 2), Group(n)))
+  for n in 0..keys.size by 2 { heap.free(keys[n]) }
+  heap.resize(keys[2047], page_size / 2 + heap.free_bytes())
+  expect heap.free_bytes() == 0 and heap.bytes_present() == 1024 * page_size
+  for n in 1..keys.size by 2 { heap.free(keys[n]) }
+  expect heap.locked_pages() == 0 and heap.bytes_present() == 0
+}

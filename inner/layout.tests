@@ -45,3 +45,10 @@ test "a large value takes the first run of empty pages that's long enough" {
   expect layout.put(page_size + 8, 2) == 2
   expect layout.put(8, 2) == 3
 }
+
+test "a page that's passed over is still found for a value that just fits" {
+  var layout = Layout(1)
+  layout.add(Span(1000, 8), Group(1))
+  expect layout.put(page_size - 1000, 2) is none
+  expect layout.put(page_size - 1008, 2) == 0
+}
