@@ -26,3 +26,6 @@
 - Groups that had to share a page aren't moved apart later, since a move would expose them.
 - The audit's times are in whole microseconds of the monotonic clock, so a quick access may add an
   opening and no time.
+- A value that grows stays where it is if there's room after it on its last page. Otherwise it's
+  placed like a new one.
+- If a `write`'s closure fails, the edits that it had made are kept.
