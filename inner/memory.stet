@@ -61,11 +61,7 @@ pub fn Memory.protect(edit self, span: Span, access: Access) {
 pub fn Memory.protect_all(edit self, spans: [Span], access: Access) {
   claim @bytes == old @bytes and is_protected(@pages, old @pages, spans, access)
 
-  for done, span in spans {
-    invariant is_protected(@pages, old @pages, spans[..done], access)
-
-    @protect(span, access)
-  }
+  for span in spans { @protect(span, access) }
 }
 
 // Whether the pages that the spans touch were given this access, and nothing else changed.
