@@ -27,5 +27,5 @@
 - The audit's times are in whole microseconds of the monotonic clock, so a quick access may add an
   opening and no time.
 - A value that grows stays where it is if there's room after it on its last page. Otherwise it's
-  placed like a new one.
+  placed like a new one, and a page that it had to itself counts as empty.
 - If a `write`'s closure fails, the edits that it had made are kept.

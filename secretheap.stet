@@ -205,9 +205,9 @@ fn SecretHeap.value(self, handle: Handle) -> read Value {
 }
 
 // Returns a free span on pages that are ready for a secret, or none if values have to move first.
-fn SecretHeap.find_place(edit self, size: Size, group: Group) -> Span? {
+fn SecretHeap.find_place(edit self, size: Size, group: Group, spare_page: Size? = none) -> Span? {
   can_lock = @vault.memory.locked_count < @vault.memory.lock_limit
-  span = try @layout.choose(size, group, can_lock)
+  span = try @layout.choose(size, group, can_lock, spare_page)
   if @vault.guard(span) { span } else { none }
 }
 

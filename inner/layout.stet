@@ -62,13 +62,20 @@ pub fn Layout.remove(edit self, span: Span, group: Group) {
 }
 
 // The best free span for a value, or none if others have to move first. `can_lock` says whether the
-// system would lock one more page.
-pub fn Layout.choose(edit self, size: Size, group: Group, can_lock: Bool) -> Span? {
+// system would lock one more page. `spare_page` is an empty one that's still locked.
+pub fn Layout.choose(
+  edit self,
+  size: Size,
+  group: Group,
+  can_lock: Bool,
+  spare_page: Size? = none,
+) -> Span? {
   if size > page_size {
     return @empty_run(size) else @occupancy.find_gap(size, Span(0, @occupancy.region_size()))
   }
 
   if @gap_with_group(size, group, must_be_alone: true) is some(gap) { return gap }
+  if spare_page is some(page) { return Span(page * page_size, size) }
   if can_lock and @empty_run(size) is some(gap) { return gap }
   if @gap_with_group(size, group, must_be_alone: false) is some(gap) { return gap }
 
@@ -77,6 +84,11 @@ pub fn Layout.choose(edit self, size: Size, group: Group, can_lock: Bool) -> Spa
     page = try @room.best(size)
     if gap_in_page(@occupancy, edit @room, page, size) is some(gap) { return gap }
   }
+}
+
+pub fn Layout.empty_page_in(self, span: Span) -> Size? {
+  page = try @empty_pages.first_from(span.first_page())
+  if page <= span.last_page() { page } else { none }
 }
 
 // A free address where a gap of this size is likely to take little sliding.

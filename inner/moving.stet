@@ -23,7 +23,7 @@ fn SecretHeap.grow(edit self, id: Id<Value>, needed: Size) fails HeapError {
 
   // The new place may overlap the old one, so a value needn't fit twice.
   @layout.remove(span, group)
-  place = @find_place(needed, group)
+  place = @find_place(needed, group, spare_page: @layout.empty_page_in(span))
   @layout.add(span, group)
   if place is some(target) {
     @relocate(id, target)

@@ -4,6 +4,7 @@ import random
 import secretheap { Exposure, Group, Handle, HeapError, SecretHeap }
 import secretheap { address_of, has_open_page, is_page_locked, raw_region }
 import tasks
+import ./placement { Area, Neighbor, Surroundings }
 
 const page = 4096
 const page_count = 4
@@ -58,6 +59,8 @@ fn secret_bytes(size: Size, salt: Int) -> List<u8> {
 fn pages_of(start: Int, space: Int) -> Pages { (start / page, (start + space - 1) / page) }
 
 fn Stored.pages(self) -> Pages { pages_of(@start, space_for(@bytes.size)) }
+
+fn Stored.area(self) -> Area { (@start, @start + space_for(@bytes.size)) }
 
 fn Stored.is_on(self, open: [Pages]) -> Bool {
   open.any(((first, last)) => first <= @pages().1 and @pages().0 <= last)
@@ -180,27 +183,34 @@ fn Model.take_step(edit self, edit heap: SecretHeap, step: Step, salt: Int) {
 }
 
 fn Model.store(edit self, edit heap: SecretHeap, bytes: [u8], guest: Guest) {
-  preferred = @preferred_pages(heap, space_for(bytes.size), guest)
+  best_gaps = surroundings(heap, @live, guest, @lock_limit).best_gaps(space_for(bytes.size))
   var source = copy bytes, handles = List<Handle>()
   is_granted = @is_granted(edit heap, space_for(bytes.size), (edit it) => {
     handles.push(it.store(edit source, Group(Int(guest))))
   })
 
   expect source == if is_granted { List.filled(bytes.size, u8(0)) } else { copy bytes }
+  expect is_granted or best_gaps.is_empty()
   handle = handles.first() else return
   start = address_of(heap, handle)
+  @check_place(heap, handle, bytes.size, best_gaps)
   @follow_moves(heap, [pages_of(start, space_for(bytes.size))])
   @live.push(Stored { handle, bytes, guest, start })
   @access([@live.size - 1], 0s)
-  if not preferred.is_empty() {
-    expect preferred.has(start / page) and start % page + space_for(bytes.size) <= page
-  }
 }
 
 fn Model.resize(edit self, edit heap: SecretHeap, at: Size, size: Size) {
   handle = @live[at].handle
   extra = space_for(size) - space_for(@live[at].bytes.size)
+  around = surroundings(heap, @live.filter(it => it.handle != handle), @live[at].guest, @lock_limit)
+  best_gaps: List<Area> = if around.can_stay(@live[at].area(), space_for(size)) {
+    [(@live[at].start, @live[at].start + space_for(size))]
+  } else {
+    around.best_gaps(space_for(size))
+  }
+
   if @is_granted(edit heap, extra, (edit it) => it.resize(handle, size)) {
+    @check_place(heap, handle, size, best_gaps)
     @follow_moves(heap, [])
     old_size = @live[at].bytes.size
     if size < old_size {
@@ -210,35 +220,26 @@ fn Model.resize(edit self, edit heap: SecretHeap, at: Size, size: Size) {
     @live[at].bytes.truncate(size)
     @live[at].bytes.grow_to(size, 0)
   } else {
-    expect extra > 0
+    expect extra > 0 and best_gaps.is_empty()
   }
 }
 
-// The best pages that have a gap for a guest's value: those that are the guest's alone, or else
-// empty ones, or else those that the guest shares, or else any.
-fn Model.preferred_pages(self, heap: SecretHeap, space: Int, guest: Guest) -> List<Int> {
-  var by_rank = List.filled(4, List<Int>())
-  in_order = @live.sorted_by(value => address_of(heap, value.handle))
-  for number in 0..page_count {
-    var guests = Set<Guest>(), next_free = number * page, longest_gap = 0
-    for value in in_order {
-      start = address_of(heap, value.handle)
-      end = start + space_for(value.bytes.size)
-      if end <= number * page or start >= (number + 1) * page { continue }
-      guests.add(value.guest)
-      longest_gap = max(longest_gap, start - next_free)
-      next_free = end
-    }
-
-    if max(longest_gap, (number + 1) * page - next_free) < space { continue }
-    if guests.is_empty() {
-      if heap.locked_pages() < @lock_limit { by_rank[1].push(number) }
-    } else {
-      by_rank[if not guests.has(guest) { 3 } else if guests.size == 1 { 0 } else { 2 }].push(number)
-    }
+fn surroundings(heap: SecretHeap, others: [Stored], guest: Guest, lock_limit: Int) -> Surroundings {
+  Surroundings {
+    neighbors: others.map(it => Neighbor { area: it.area(), is_stranger: it.guest != guest }),
+    has_lock: List.filled_by(
+      page_count,
+      n => is_page_locked(heap, n) or heap.locked_pages() < lock_limit,
+    ),
   }
+}
 
-  by_rank.first_where(pages => not pages.is_empty()) else []
+// If there was a gap for a value, it went in one of the best, and no other value moved.
+fn Model.check_place(self, heap: SecretHeap, handle: Handle, size: Size, best_gaps: [Area]) {
+  if best_gaps.is_empty() { return }
+  start = address_of(heap, handle)
+  expect best_gaps.any(gap => gap.0 <= start and start + space_for(size) <= gap.1)
+  expect @live.all(it => it.handle == handle or address_of(heap, it.handle) == it.start)
 }
 
 // The region holds each live value once and zeros elsewhere, and just the pages in use are locked.

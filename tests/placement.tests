@@ -1,0 +1,94 @@
+// Says where a value may go (rule 7 in NOTES.md), by looking at where all the others are.
+
+import secretheap { Group, Handle, SecretHeap, address_of }
+
+const page = 4096
+
+// The addresses from the first up to but not including the second.
+pub type Area = (Int, Int)
+
+pub data Neighbor { area: Area, is_stranger: Bool }
+
+// Everything that decides where a value goes. `has_lock` says of each page whether it's locked
+// already, or the system would lock it.
+pub data Surroundings { neighbors: List<Neighbor>, has_lock: List<Bool> }
+
+fn page_area(number: Int) -> Area { (number * page, (number + 1) * page) }
+
+fn overlap(a: Area, b: Area) -> Bool { a.0 < b.1 and b.0 < a.1 }
+
+// The gaps of at least `space` bytes that are left in `whole` between the obstacles.
+fn gaps(whole: Area, obstacles: [Area], space: Int) -> List<Area> {
+  var found = List<Area>(), from = whole.0
+  for obstacle in obstacles.filter(area => overlap(area, whole)).sorted() {
+    found.push((from, obstacle.0))
+    from = max(from, obstacle.1)
+  }
+
+  found.push((from, whole.1))
+  found.filter(gap => gap.1 - gap.0 >= space)
+}
+
+// The value has to go in one of these, and if there are none, others may slide to make room. They
+// are the gaps on pages that only its group uses, or else on empty ones, or else on those that its
+// group shares, or else on any.
+pub fn Surroundings.best_gaps(self, space: Int) -> List<Area> {
+  var by_rank = List.filled(4, List<Area>())
+  for number, has_lock in @has_lock {
+    if not has_lock { continue }
+    here = @neighbors.filter(neighbor => overlap(neighbor.area, page_area(number)))
+    strangers = here.count(neighbor => neighbor.is_stranger)
+    rank = if here.is_empty() {
+      1
+    } else if strangers == 0 {
+      0
+    } else if strangers < here.size {
+      2
+    } else {
+      3
+    }
+
+    by_rank[rank].extend(gaps(page_area(number), here.map(neighbor => neighbor.area), space))
+  }
+
+  by_rank.first_where(found => not found.is_empty()) else []
+}
+
+// Whether a value has room to grow to `space` bytes where it is, on the pages that it has.
+pub fn Surroundings.can_stay(self, area: Area, space: Int) -> Bool {
+  grown = (area.0, area.0 + space)
+  grown.1 <= area.1.round_up(page) and not @neighbors.any(other => overlap(other.area, grown))
+}
+
+fn page_of(heap: SecretHeap, handle: Handle) -> Int { address_of(heap, handle) / page }
+
+test "a value that has room after it grows there, without being exposed" {
+  var heap = SecretHeap(2)
+  earlier = heap.allocate(2000, Group(1))
+  code = heap.allocate(8, Group(1))
+  heap.free(earlier)
+  before = heap.audit()
+  heap.resize(code, each(9, 100, page - 2000))
+  expect address_of(heap, code) == 2000 and heap.audit() == before
+}
+
+test "a value that outgrows its place stays with its own group" {
+  var heap = SecretHeap(3)
+  group = each(Group(0), Group(1), Group(2))
+  _ = heap.allocate(8, Group(9))
+  code = heap.allocate(8, group)
+  _ = heap.allocate(8, group)
+  heap.resize(code, 100)
+  expect page_of(heap, code) == 1 and heap.locked_pages() == 2
+}
+
+test "a value that has a page to itself keeps it, even if no other can be locked" {
+  var heap = SecretHeap(each(2, 3))
+  heap.set_lock_limit(2)
+  earlier = heap.allocate(2000, Group(1))
+  key = heap.allocate(8, Group(1))
+  stranger = heap.allocate(8, Group(2))
+  heap.free(earlier)
+  heap.resize(key, 3000)
+  expect page_of(heap, key) == 0 and page_of(heap, stranger) == 1
+}
