@@ -22,7 +22,8 @@
 - A new value of up to a page goes in the first of these that has a gap for it: a page that only its
   group uses, an empty page, a page that its group shares, and the roomiest other page. It crosses
   into a second page only if values had to slide to make room.
-- A larger value takes a run of empty pages if there is one, and otherwise any gap.
+- A larger value takes a run of empty pages if there is one, or else a gap on pages that no other
+  group uses, or else any gap.
 - Groups that had to share a page aren't moved apart later, since a move would expose them.
 - The audit's times are in whole microseconds of the monotonic clock, so a quick access may add an
   opening and no time.

@@ -71,7 +71,9 @@ pub fn Layout.choose(
   spare_page: Size? = none,
 ) -> Span? {
   if size > page_size {
-    return @empty_run(size) else @occupancy.find_gap(size, Span(0, @occupancy.region_size()))
+    return @empty_run(size)
+      else @gap_away_from_others(size, group)
+      else @occupancy.find_gap(size, Span(0, @occupancy.region_size()))
   }
 
   if @gap_with_group(size, group, must_be_alone: true) is some(gap) { return gap }
@@ -105,11 +107,32 @@ fn Layout.gap_with_group(edit self, size: Size, group: Group, must_be_alone: Boo
   // Empty pages are used in order, so the last of a group's pages is the likeliest to have room.
   for share in reverse try @shares.get(group) {
     if @room.score(share.page) < size { continue }
-    if must_be_alone and share.bytes + @occupancy.free_in_page[share.page] < page_size { continue }
+    if must_be_alone and not @is_alone(share) { continue }
     if gap_in_page(@occupancy, edit @room, share.page, size) is some(gap) { return gap }
   }
 
   none
+}
+
+fn Layout.is_alone(self, share: Share) -> Bool {
+  share.bytes + @occupancy.free_in_page[share.page] == page_size
+}
+
+// A gap that may cross pages, each of which is empty or used only by this group.
+fn Layout.gap_away_from_others(self, size: Size, group: Group) -> Span? {
+  shares = try @shares.get(group)
+  var pages = copy @empty_pages, end = 0
+  for share in shares {
+    if @is_alone(share) { pages.add(share.page) }
+  }
+
+  loop {
+    first = try pages.first_from(end)
+    end = first + 1
+    while pages.has(end) { end += 1 }
+    run = Span { start: first * page_size, end: end * page_size }
+    if @occupancy.find_gap(size, run) is some(gap) { return gap }
+  }
 }
 
 fn gap_in_page(occupancy: Occupancy, edit room: Ranking, page: Size, size: Size) -> Span? {

@@ -227,10 +227,8 @@ fn Model.resize(edit self, edit heap: SecretHeap, at: Size, size: Size) {
 fn surroundings(heap: SecretHeap, others: [Stored], guest: Guest, lock_limit: Int) -> Surroundings {
   Surroundings {
     neighbors: others.map(it => Neighbor { area: it.area(), is_stranger: it.guest != guest }),
-    has_lock: List.filled_by(
-      page_count,
-      n => is_page_locked(heap, n) or heap.locked_pages() < lock_limit,
-    ),
+    is_locked: List.filled_by(page_count, n => is_page_locked(heap, n)),
+    lock_limit,
   }
 }
 

@@ -9,11 +9,12 @@ pub type Area = (Int, Int)
 
 pub data Neighbor { area: Area, is_stranger: Bool }
 
-// Everything that decides where a value goes. `has_lock` says of each page whether it's locked
-// already, or the system would lock it.
-pub data Surroundings { neighbors: List<Neighbor>, has_lock: List<Bool> }
+// Everything that decides where a value goes.
+pub data Surroundings { neighbors: List<Neighbor>, is_locked: List<Bool>, lock_limit: Int }
 
 fn page_area(number: Int) -> Area { (number * page, (number + 1) * page) }
+
+fn whole_pages(area: Area) -> Area { (area.0 / page * page, area.1.round_up(page)) }
 
 fn overlap(a: Area, b: Area) -> Bool { a.0 < b.1 and b.0 < a.1 }
 
@@ -29,13 +30,18 @@ fn gaps(whole: Area, obstacles: [Area], space: Int) -> List<Area> {
   found.filter(gap => gap.1 - gap.0 >= space)
 }
 
-// The value has to go in one of these, and if there are none, others may slide to make room. They
-// are the gaps on pages that only its group uses, or else on empty ones, or else on those that its
-// group shares, or else on any.
+// The value has to go in one of these, and if there are none, others may slide to make room.
 pub fn Surroundings.best_gaps(self, space: Int) -> List<Area> {
+  by_rank = if space <= page { @gaps_in_pages(space) } else { @gaps_across_pages(space) }
+  by_rank.first_where(found => not found.is_empty()) else []
+}
+
+// The gaps on pages that only the value's group uses, then on empty ones, then on those that its
+// group shares, and then on the rest.
+fn Surroundings.gaps_in_pages(self, space: Int) -> List<List<Area>> {
   var by_rank = List.filled(4, List<Area>())
-  for number, has_lock in @has_lock {
-    if not has_lock { continue }
+  for number, is_locked in @is_locked {
+    if not is_locked and @is_locked.count(it => it) >= @lock_limit { continue }
     here = @neighbors.filter(neighbor => overlap(neighbor.area, page_area(number)))
     strangers = here.count(neighbor => neighbor.is_stranger)
     rank = if here.is_empty() {
@@ -51,7 +57,23 @@ pub fn Surroundings.best_gaps(self, space: Int) -> List<Area> {
     by_rank[rank].extend(gaps(page_area(number), here.map(neighbor => neighbor.area), space))
   }
 
-  by_rank.first_where(found => not found.is_empty()) else []
+  by_rank
+}
+
+// The gaps on empty pages, then on pages that no other group uses, and then on any. Nothing is
+// promised if the system grants fewer locks than the allowance.
+fn Surroundings.gaps_across_pages(self, space: Int) -> List<List<Area>> {
+  if @lock_limit < @is_locked.size { return [] }
+  region = (0, @is_locked.size * page)
+  [
+    gaps(region, @neighbors.map(it => whole_pages(it.area)), space),
+    gaps(
+      region,
+      @neighbors.map(it => if it.is_stranger { whole_pages(it.area) } else { it.area }),
+      space,
+    ),
+    gaps(region, @neighbors.map(it => it.area), space),
+  ]
 }
 
 // Whether a value has room to grow to `space` bytes where it is, on the pages that it has.
@@ -91,4 +113,12 @@ test "a value that has a page to itself keeps it, even if no other can be locked
   heap.free(earlier)
   heap.resize(key, 3000)
   expect page_of(heap, key) == 0 and page_of(heap, stranger) == 1
+}
+
+test "a large value joins its own group's page rather than a stranger's" {
+  var heap = SecretHeap(4)
+  handles = [1, 2, 3].map(group => heap.allocate(8, Group(group)))
+  heap.free(handles[1])
+  scan = heap.allocate(each(page + 1, 2 * page - 8), Group(3))
+  expect page_of(heap, scan) > page_of(heap, handles[0])
 }
