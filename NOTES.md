@@ -1,6 +1,11 @@
 # Notes
 
 ## Open questions about the spec
+- **Does room "permit" keeping groups apart if other values would have to move?** Taken as no, since
+  a move exposes them. So with 3 pages and another group's value on the middle one, a value of 5,000
+  bytes shares that page, although the first and last are empty.
+- **Which comes first, keeping a group together or keeping it from others?** Taken as the second. A
+  group that had to share a page puts its next value on an empty one, and so is then on two pages.
 - **How does the heap know which values are used together?** The spec doesn't say. The caller gives
   each value a group, such as a booking's number. The heap doesn't guess from accesses.
 - **Is a value exposed when a neighbor is accessed?** Taken as yes, since its page is readable then.
@@ -16,7 +21,14 @@
 4. No page can be read outside a scoped access, even after one that failed.
 5. I read back what I stored and nobody else's bytes, and a freed value's handle opens nothing.
 6. The audit counts all the time that a value's page was open, whoever opened it.
-7. Values that I use together share a page, and unrelated ones don't while a page is free.
+7. Values that I use together share a page, and unrelated ones don't, as far as that needs no other
+   value to move. So whenever I store a value, or one outgrows its place:
+   - If it's up to a page long, it joins a page that only its group uses, if one has a gap for it.
+   - It's put on a page with another group's values only if no gap for it is clear of them.
+   - Other values move only if there's no gap for it at all.
+
+   A gap for a value of up to a page lies within one page, which is locked or can be. Under a lock
+   limit that's lower than the allowance, a larger value may be put anywhere.
 
 ## Other rules
 - A new value of up to a page goes in the first of these that has a gap for it: a page that only its
@@ -24,6 +36,7 @@
   into a second page only if values had to slide to make room.
 - A larger value takes a run of empty pages if there is one, or else a gap on pages that no other
   group uses, or else any gap.
+- Values that slide to make room may end up on other groups' pages.
 - Groups that had to share a page aren't moved apart later, since a move would expose them.
 - The audit's times are in whole microseconds of the monotonic clock, so a quick access may add an
   opening and no time.

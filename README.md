@@ -26,7 +26,8 @@ fn main() {
 ```
 
 A `Group` names values that are used together, such as one booking's. Opening a page exposes
-everything on it, so a group shares a page, and other groups stay off it while there's room.
+everything on it, so a group shares a page, and other groups stay off it while there's room. The
+heap never moves a value just to separate groups. Rule 7 in NOTES.md says exactly what's promised.
 
 | Call | What it does |
 |-|-|

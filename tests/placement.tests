@@ -122,3 +122,22 @@ test "a large value joins its own group's page rather than a stranger's" {
   scan = heap.allocate(each(page + 1, 2 * page - 8), Group(3))
   expect page_of(heap, scan) > page_of(heap, handles[0])
 }
+
+// The next two are the price of moving no other value while there's a gap. See NOTES.md.
+
+test "a large value shares a page if the only empty ones aren't next to each other" {
+  var heap = SecretHeap(3)
+  key = heap.allocate(6, Group(1))
+  stranger = heap.allocate(6, Group(2))
+  heap.resize(key, 5000)
+  expect address_of(heap, stranger) == page and page_of(heap, key) == 1
+  expect heap.locked_pages() == 2
+}
+
+test "a group that had to share puts its next value on an empty page, and leaves the first" {
+  var heap = SecretHeap(2)
+  handles = [1, 2, 3].map(group => heap.allocate(6, Group(group)))
+  heap.free(handles[1])
+  later = heap.allocate(6, Group(3))
+  expect [handles[0], handles[2], later].map(handle => page_of(heap, handle)) == [0, 0, 1]
+}
