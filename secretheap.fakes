@@ -13,3 +13,8 @@ pub fn is_page_locked(heap: SecretHeap, page: Size) -> Bool {
 pub fn has_open_page(heap: SecretHeap) -> Bool {
   heap.vault.memory.pages.any(page => page.access != :closed)
 }
+
+// How often the system has opened each page, and how often for writing.
+pub fn page_openings(heap: SecretHeap) -> List<(Int, Int)> {
+  heap.vault.memory.pages.map(page => (page.times_opened, page.times_writable))
+}

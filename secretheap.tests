@@ -142,3 +142,15 @@ test "an allowance of 8 MiB can be filled, fragmented and refilled" {
   for n in 1..keys.size by 2 { heap.free(keys[n]) }
   expect heap.locked_pages() == 0 and heap.bytes_present() == 0
 }
+
+test "an access opens only its values' pages, and only a write makes them writable" {
+  var heap = SecretHeap(4)
+  handles = [1, 2, 3, 4].map(group => heap.allocate(8, Group(group)))
+  expect page_openings(heap) == [(0, 0), (0, 0), (0, 0), (0, 0)]
+  heap.read(handles[1], _ => {})
+  expect page_openings(heap) == [(0, 0), (1, 0), (0, 0), (0, 0)]
+  heap.read_together([handles[0], handles[2], handles[0]], _ => {})
+  expect page_openings(heap) == [(1, 0), (1, 0), (1, 0), (0, 0)]
+  heap.write(handles[2], (edit _) => {})
+  expect page_openings(heap) == [(1, 0), (1, 0), (2, 1), (0, 0)]
+}

@@ -3,11 +3,19 @@
 // Like a real one, it protects nobody by itself: it lets a secret be written to an unlocked page,
 // and unlocks a page without wiping it. Touching a closed page panics, as a real one would fault.
 
-import ./span { Span, page_size }
+import ./span { Span, any_touches, page_size }
 
 pub type Access = closed | readable | writable
 
-pub data Page { is_locked: Bool = false, is_dumped: Bool = true, access: Access = :closed }
+pub data Page {
+  is_locked: Bool = false,
+  is_dumped: Bool = true,
+  access: Access = :closed,
+
+  // The system's own record of what was opened, which the heap's audit is checked against.
+  times_opened: Int = 0,
+  times_writable: Int = 0,
+}
 
 // It's unique so that no assignment can copy the bytes.
 pub unique type Memory {
@@ -55,24 +63,45 @@ pub fn Memory.set_dumped(edit self, span: Span, is_dumped: Bool) {
 
 // Like mprotect, this applies to the whole of each page that the span touches.
 pub fn Memory.protect(edit self, span: Span, access: Access) {
-  for page in span.first_page()..span.last_page() + 1 { @pages[page].access = access }
+  claim @bytes == old @bytes and @pages.size == old @pages.size
+  claim every number, page in old @pages {
+    if span.touches(number) {
+      is_protected(@pages[number], page, access)
+    } else {
+      @pages[number] == page
+    }
+  }
+
+  for number in span.first_page()..span.last_page() + 1 {
+    edit page = @pages[number]
+    page.times_opened += Int(page.access == :closed and access != :closed)
+    page.times_writable += Int(page.access != :writable and access == :writable)
+    page.access = access
+  }
 }
 
 pub fn Memory.protect_all(edit self, spans: [Span], access: Access) {
-  claim @bytes == old @bytes and is_protected(@pages, old @pages, spans, access)
+  claim @bytes == old @bytes and @pages.size == old @pages.size
+  claim every number, page in old @pages {
+    if any_touches(spans, number) {
+      is_protected(@pages[number], page, access)
+    } else {
+      @pages[number] == page
+    }
+  }
 
   for span in spans { @protect(span, access) }
 }
 
-// Whether the pages that the spans touch were given this access, and nothing else changed.
-spec fn is_protected(after: [Page], before: [Page], spans: [Span], access: Access) -> Bool {
-  after.size == before.size and every number, page in before {
-    is_touched = any span in spans {
-      span.start / page_size <= number <= (span.end - 1) / page_size
-    }
-
-    after[number] == if is_touched { Page { ..page, access } } else { page }
-  }
+// Whether a page was given this access, which was counted, and nothing else changed.
+spec fn is_protected(after: Page, before: Page, access: Access) -> Bool {
+  after.access == access
+    and after.is_locked == before.is_locked
+    and after.is_dumped == before.is_dumped
+    and after.times_opened
+      == before.times_opened + Int(before.access == :closed and access != :closed)
+    and after.times_writable
+      == before.times_writable + Int(before.access != :writable and access == :writable)
 }
 
 pub fn Memory.can_read(self, span: Span) -> Bool {

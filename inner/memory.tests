@@ -45,3 +45,12 @@ test "protection covers whole pages, and only those that the span touches" {
   expect memory.can_read(Span(0, 2 * page_size)) and not memory.can_write(Span(0, 1))
   expect not memory.can_read(Span(0, 2 * page_size + 1))
 }
+
+test "each opening of a page is counted once, however often it's asked for" {
+  var memory = Memory(2)
+  for access in [Access.readable, :readable, :closed, :readable, :writable, :writable, :closed] {
+    memory.protect(Span(8, 8), access)
+  }
+
+  expect memory.pages.map(page => (page.times_opened, page.times_writable)) == [(2, 1), (0, 0)]
+}

@@ -19,3 +19,12 @@ pub fn Span.last_page(self) -> Size { (@end - 1) / page_size }
 pub fn Span.size_in(self, page: Size) -> Size {
   min(@end, (page + 1) * page_size) - max(@start, page * page_size)
 }
+
+// Whether any of the span's bytes are on this page.
+pub spec fn Span.touches(self, page: Int) -> Bool {
+  @start < (page + 1) * page_size and page * page_size < @end
+}
+
+pub spec fn any_touches(spans: [Span], page: Int) -> Bool {
+  any span in spans { span.touches(page) }
+}

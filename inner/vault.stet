@@ -2,7 +2,7 @@
 // mistake in those can put a byte on an ordinary page or leave a page open.
 
 import ./memory { Access, Memory }
-import ./span { Span, page_size }
+import ./span { Span, any_touches, page_size }
 
 pub unique type Vault { pub readonly memory: Memory }
   // Swap space and crash dumps can only get zeros.
@@ -17,6 +17,17 @@ fn is_guarded(memory: Memory, page: Size) -> Bool {
   memory.pages[page].is_locked and not memory.pages[page].is_dumped
 }
 
+// Whether the pages of these spans were opened once since `before`, with this access, and no
+// others.
+pub spec fn Vault.opened_only(self, before: Vault, spans: [Span], access: Access) -> Bool {
+  @memory.pages.size == before.memory.pages.size and every number, was in before.memory.pages {
+    page = @memory.pages[number]
+    openings = Int(any_touches(spans, number))
+    page.times_opened == was.times_opened + openings
+      and page.times_writable == was.times_writable + if access == :writable { openings } else { 0 }
+  }
+}
+
 pub fn Vault.new(page_count: Size) -> Vault { Vault { memory: Memory(page_count) } }
 
 pub fn Vault.set_lock_limit(edit self, limit: Size) { @memory.set_lock_limit(limit) }
@@ -29,6 +40,7 @@ pub fn Vault.guards(self, span: Span) -> Bool {
 // Makes the span's pages fit to hold secrets. Returns false if the system refuses to lock them.
 pub fn Vault.guard(edit self, span: Span) -> Bool {
   claim if result { @guards(span) } else { identical(self, old self) }
+  claim @opened_only(old self, [], :closed)
 
   if not @memory.lock(span) { return false }
   @memory.set_dumped(span, false)
@@ -44,6 +56,8 @@ pub fn Vault.give_back(edit self, page: Size) {
     }
   }
 
+  claim @opened_only(old self, [Span.of_page(page)], :writable)
+
   span = Span.of_page(page)
   @wipe(span)
   @memory.set_dumped(span, true)
@@ -51,6 +65,8 @@ pub fn Vault.give_back(edit self, page: Size) {
 }
 
 pub fn Vault.read<R: Owned, E>(edit self, span: Span, look: fn([u8]) -> R fails E) -> R fails E {
+  claim @opened_only(old self, [span], :readable)
+
   @memory.protect(span, :readable)
   answer = look(@memory.view(span)) catch failure {
     @memory.protect(span, :closed)
@@ -63,6 +79,8 @@ pub fn Vault.read<R: Owned, E>(edit self, span: Span, look: fn([u8]) -> R fails 
 
 pub fn Vault.read_all<R: Owned, E>(edit self, spans: [Span], look: fn([[u8]]) -> R fails E) -> R
     fails E {
+  claim @opened_only(old self, spans, :readable)
+
   @memory.protect_all(spans, :readable)
   answer = look(spans.map(span => @memory.view(span))) catch failure {
     @memory.protect_all(spans, :closed)
@@ -78,6 +96,8 @@ pub fn Vault.write<R: Owned, E>(edit self, span: Span, change: fn(edit [u8]) -> 
     fails E {
   require @guards(span)
 
+  claim @opened_only(old self, [span], :writable)
+
   @memory.protect(span, :writable)
   answer = @memory.write(span, change) catch failure {
     @memory.protect(span, :closed)
@@ -89,6 +109,8 @@ pub fn Vault.write<R: Owned, E>(edit self, span: Span, change: fn(edit [u8]) -> 
 }
 
 pub fn Vault.wipe(edit self, span: Span) {
+  claim @opened_only(old self, [span], :writable)
+
   // The span is zeroed, and nothing else changes.
   claim every at in 0..@memory.bytes.size {
     @memory.bytes[at] == if span.start <= at < span.end { 0 } else { old @memory.bytes[at] }
@@ -103,6 +125,8 @@ pub fn Vault.wipe(edit self, span: Span) {
 // allow(slow-guard): as for `write`.
 pub fn Vault.move(edit self, source: Span, target: Span) {
   require source.size() == target.size(), @guards(target)
+
+  claim @opened_only(old self, [source, target], :writable)
 
   // The bytes arrive, what they leave behind is zeroed, and nothing else changes.
   claim every at in 0..@memory.bytes.size {
