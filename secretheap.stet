@@ -4,11 +4,12 @@
 
 pub module
 
-part inner/auditing, inner/moving
+part inner/auditing, inner/moving, inner/rules
 
 import idmap { Id, IdMap }
 import ./inner/exposure { Meter, Meters }
 import ./inner/layout { Layout }
+import ./inner/memory { Access }
 import ./inner/occupancy { grain }
 import ./inner/span { Span }
 import ./inner/span as addresses
@@ -64,9 +65,15 @@ pub unique type SecretHeap {
   freed: List<AuditEntry> = [],
   made_count: Int = 0,
 }
+  // inner/rules.stet defines what holds between calls.
+  claim every pub method {
+    if (old self).is_metered() { @is_metered() }
+  }
 
 // The heap will lock at most `allowance_pages` pages, and each only while a value is on it.
 pub fn SecretHeap.new(allowance_pages: Size) -> SecretHeap {
+  claim result.is_metered()
+
   SecretHeap {
     vault: Vault(allowance_pages),
     layout: Layout(allowance_pages),
@@ -107,6 +114,8 @@ pub fn SecretHeap.allocate(edit self, size: Size, group: Group, label: Str = "")
 // Lends the value to `look`. Its pages are readable until that returns or fails.
 pub fn SecretHeap.read<R: Owned, E>(edit self, handle: Handle, look: fn([u8]) -> R fails E) -> R
     fails E | HeapError uses Clock {
+  claim @accessed_only(old self, [handle], :readable)
+
   Value { span, size, .. } = @value(handle)
   @opening([span], [handle], (edit vault) => vault.read(span, bytes => look(bytes[..size])))
 }
@@ -118,6 +127,8 @@ pub fn SecretHeap.read_together<R: Owned, E>(
   handles: [Handle],
   look: fn([[u8]]) -> R fails E,
 ) -> R fails E | HeapError uses Clock {
+  claim @accessed_only(old self, handles, :readable)
+
   spans = handles.map(handle => @value(handle).span)
   sizes = handles.map(handle => @value(handle).size)
   @opening(spans, handles, (edit vault) => {
@@ -131,6 +142,8 @@ pub fn SecretHeap.write<R: Owned, E>(
   handle: Handle,
   change: fn(edit [u8]) -> R fails E,
 ) -> R fails E | HeapError uses Clock {
+  claim @accessed_only(old self, [handle], :writable)
+
   Value { span, size, .. } = @value(handle)
   @opening([span], [handle], (edit vault) => {
     vault.write(span, (edit bytes) => change(edit bytes[..size]))
@@ -230,9 +243,15 @@ fn SecretHeap.move_out(edit self, id: Id<Value>) {
 
 fn SecretHeap.wipe(edit self, span: Span) { @opening([span], [], (edit vault) => vault.wipe(span)) }
 
-// No value is on these pages, so opening them exposes none.
+// No value is on these pages, so opening them exposes none, but the meters count every opening.
 fn SecretHeap.give_back_empty_pages(edit self, vacated: Span) {
+  claim if (old self).is_metered() { @is_metered() }
+  claim @vault.memory.bytes.size == old @vault.memory.bytes.size
+  claim every at, byte in @vault.memory.bytes { byte == 0 or byte == (old @vault.memory.bytes)[at] }
+
   for page in vacated.first_page()..=vacated.last_page() {
-    if @layout.occupancy.is_page_empty(page) { @vault.give_back(page) }
+    if @layout.occupancy.is_page_empty(page) {
+      @opening([Span.of_page(page)], [], (edit vault) => vault.give_back(page))
+    }
   }
 }

@@ -38,7 +38,7 @@ fn SecretHeap.audit_entry(self, id: Id<Value>, is_freed: Bool) -> AuditEntry {
   }
 }
 
-// Every call of the vault that opens a value's page goes through here, with the spans that it
+// Every call of the vault that opens a page goes through here, with the spans that it
 // opens, and the values that it lends to the heap's user.
 fn SecretHeap.opening<R: Owned, E>(
   edit self,

@@ -4,7 +4,7 @@
 // the page's meter, and a value's exposure is how far that has advanced while the value was there.
 // A value on several pages is exposed when any of them is open, so it gets a meter of its own.
 
-import ./span { Span }
+import ./span { Span, any_touches }
 
 // How many times something was readable, and for how long in all.
 pub data Exposure { openings: Int = 0, time: Duration = 0s }
@@ -39,6 +39,14 @@ type PageMeters {
 }
 
 pub type Meters { pages: List<PageMeters>, opening_count: Int }
+  claim every page in @pages { page.inside.last_opening <= @opening_count }
+
+pub spec fn Meters.page_count(self) -> Int { @pages.size }
+
+// How many openings of this page have been recorded.
+pub spec fn Meters.openings_of(self, page: Int) -> Int {
+  if 0 <= page < @pages.size { @pages[page].inside.total.openings } else { 0 }
+}
 
 pub fn Meters.new(page_count: Size) -> Meters {
   Meters { pages: List.filled(page_count, PageMeters {}), opening_count: 0 }
@@ -46,10 +54,19 @@ pub fn Meters.new(page_count: Size) -> Meters {
 
 // Records that the pages of these spans were open together.
 pub fn Meters.record(edit self, spans: [Span], time: Duration) -> Opening {
+  claim @page_count() == (old self).page_count()
+  claim every page in 0..@page_count() {
+    @openings_of(page) == (old self).openings_of(page) + Int(any_touches(spans, page))
+  }
+
   @opening_count += 1
   opening = Opening { number: @opening_count, time }
-  for span in spans {
-    for page in span.first_page()..=span.last_page() {
+  for done, span in spans {
+    invariant @has_counted(old self, spans[..done], 0, 0)
+
+    for page in span.first_page()..span.last_page() + 1 {
+      invariant @has_counted(old self, spans[..done], span.first_page(), page)
+
       @pages[page].inside.add(opening)
       @pages[page].running_on.add(opening)
       if @pages[page].running_in_from is some(first) { @pages[first].running_on.add(opening) }
@@ -57,6 +74,22 @@ pub fn Meters.record(edit self, spans: [Span], time: Duration) -> Opening {
   }
 
   opening
+}
+
+// Whether the latest opening has been added to the pages of these spans and those in `from..to`,
+// and to no others.
+spec fn Meters.has_counted(self, before: Meters, spans: [Span], from: Int, to: Int) -> Bool {
+  @pages.size == before.pages.size
+    and @opening_count == before.opening_count + 1
+    and every number, page in @pages {
+      was = before.pages[number].inside
+      if any_touches(spans, number) or from <= number < to {
+        page.inside.last_opening == @opening_count
+          and page.inside.total.openings == was.total.openings + 1
+      } else {
+        page.inside == was
+      }
+    }
 }
 
 // Only the difference between two readings means anything, and only while the span is watched.

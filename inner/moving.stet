@@ -3,6 +3,9 @@
 part of secretheap
 
 fn SecretHeap.shrink(edit self, id: Id<Value>, size: Size) {
+  claim if (old self).is_metered() { @is_metered() }
+  claim (old @values).get(id) is some(value) and @is_blank(value.span.start + size, value.span.end)
+
   span = @values.at(id).span
   @wipe(Span { start: span.start + size, end: span.end })
   @relocate(id, Span(span.start, footprint(size)))
@@ -11,6 +14,9 @@ fn SecretHeap.shrink(edit self, id: Id<Value>, size: Size) {
 
 // Lengthens a value's span. The region has to have enough free bytes for the difference.
 fn SecretHeap.grow(edit self, id: Id<Value>, needed: Size) fails HeapError {
+  claim if (old self).is_metered() { @is_metered() }
+  claim if fails { identical(@vault, old @vault) }
+
   Value { span, group, .. } = @values.at(id)
 
   // Staying put opens no page. But spilling onto another one would expose it at each access.
@@ -39,6 +45,9 @@ fn SecretHeap.grow(edit self, id: Id<Value>, needed: Size) fails HeapError {
 // before it and those that were after. The region has to have that many bytes free, and `at` can't
 // be inside a value. If this fails, nothing has moved.
 fn SecretHeap.open_gap(edit self, at: Size, size: Size) -> Span fails HeapError {
+  claim if (old self).is_metered() { @is_metered() }
+  claim if fails { identical(self, old self) }
+
   // The window ends up full, so each of its pages is needed and none is left to give back.
   window = @layout.occupancy.window_with_room(at, size)
   if not @vault.guard(window) { fail HeapError.lock_refused }
@@ -74,6 +83,8 @@ fn SecretHeap.values_between(self, start: Size, end: Size) -> List<Id<Value>> {
 // Gives a value a new span, whose pages are guarded. If that starts elsewhere, the bytes move and
 // their old place is wiped, so it can't be any shorter.
 fn SecretHeap.relocate(edit self, id: Id<Value>, target: Span) {
+  claim if (old self).is_metered() { @is_metered() }
+
   source = @values.at(id).span
   if source == target { return }
   if source.start != target.start {

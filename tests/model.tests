@@ -2,7 +2,7 @@
 
 import random
 import secretheap { Exposure, Group, Handle, HeapError, SecretHeap }
-import secretheap { address_of, has_open_page, is_page_locked, raw_region }
+import secretheap { address_of, has_open_page, is_page_locked, page_openings, raw_region }
 import tasks
 import ./placement { Area, Neighbor, Surroundings }
 
@@ -36,7 +36,14 @@ data Stored {
 // The first and last page of some bytes.
 type Pages = (Int, Int)
 
-type Model { live: List<Stored> = [], freed: List<Stored> = [], lock_limit: Int = page_count }
+type Model {
+  live: List<Stored> = [],
+  freed: List<Stored> = [],
+  lock_limit: Int = page_count,
+
+  // How often each page should have been opened, and how often for writing.
+  page_openings: List<(Int, Int)> = List.filled(page_count, (0, 0)),
+}
 
 fn Length.bytes(self) -> Size {
   match self {
@@ -71,7 +78,18 @@ fn add_opening(edit exposure: Exposure, time: Duration) {
   exposure.time += time
 }
 
+fn Model.count_opening(edit self, open: [Pages], is_writable: Bool) {
+  for number in 0..page_count {
+    if open.any(((first, last)) => first <= number <= last) {
+      @page_openings[number].0 += 1
+      @page_openings[number].1 += Int(is_writable)
+    }
+  }
+}
+
+// Only a read takes any time, and everything else opens its pages for writing.
 fn Model.open(edit self, open: [Pages], time: Duration = 0s) {
+  @count_opening(open, is_writable: time == 0s)
   for edit value in @live {
     if value.is_on(open) { add_opening(edit value.exposed, time) }
   }
@@ -95,6 +113,7 @@ fn Model.follow_moves(edit self, heap: SecretHeap, written: [Pages]) {
   }
 
   if moves.is_empty() { return }
+  for move in moves { @count_opening(move, is_writable: true) }
   audit = heap.audit()
   for edit value in @live {
     start = address_of(heap, value.handle)
@@ -255,6 +274,7 @@ fn Model.inspect(self, heap: SecretHeap) {
   expect raw_region(heap) == region[..]
   expect List.filled_by(page_count, n => is_page_locked(heap, n)) == is_used
   expect heap.free_bytes() == @room() and not has_open_page(heap)
+  expect page_openings(heap) == @page_openings
 
   blank = List.filled(is_used.count(x => not x) * page, u8(0))
   expect heap.swap_image() == blank and heap.crash_dump() == blank
@@ -275,7 +295,14 @@ fn Model.check_audit(self, heap: SecretHeap) {
 fn run(steps: [Step]) {
   var heap = SecretHeap(page_count), model = Model {}
   for number, step in steps {
+    locked = List.filled_by(page_count, n => n).filter(n => is_page_locked(heap, n))
     model.take_step(edit heap, step, number)
+
+    // A page is wiped as it's unlocked.
+    for n in locked {
+      if not is_page_locked(heap, n) { model.open([(n, n)]) }
+    }
+
     model.inspect(heap)
   }
 
