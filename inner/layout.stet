@@ -32,6 +32,8 @@ pub fn Layout.new(page_count: Size) -> Layout {
 }
 
 pub fn Layout.add(edit self, span: Span, group: Group) {
+  claim @occupancy.has_marked(old @occupancy, span, is_taken: true)
+
   @occupancy.mark_taken(span)
   edit shares = @shares.get_or_insert(group, [])
   for page in span.first_page()..=span.last_page() {
@@ -46,6 +48,8 @@ pub fn Layout.add(edit self, span: Span, group: Group) {
 }
 
 pub fn Layout.remove(edit self, span: Span, group: Group) {
+  claim @occupancy.has_marked(old @occupancy, span, is_taken: false)
+
   @occupancy.mark_free(span)
   edit shares = @shares.get(group) else panic("the span was added with this group")
   for page in span.first_page()..=span.last_page() {
@@ -70,6 +74,9 @@ pub fn Layout.choose(
   can_lock: Bool,
   spare_page: Size? = none,
 ) -> Span? {
+  claim identical(@occupancy, old @occupancy)
+  claim if result is some(span) { span.size() == size }
+
   if size > page_size {
     return @empty_run(size)
       else @gap_away_from_others(size, group)

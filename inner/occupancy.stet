@@ -7,16 +7,37 @@ import ./span { Span, page_size }
 pub const grain = 8
 
 const word_span = 64 * grain
+const words_per_page = page_size / word_span
 
 pub type Occupancy {
   words: List<u64>,  // There's a bit for each grain, which is set if it's taken.
   pub readonly free_in_page: List<Size>,
   pub readonly free_bytes: Size,
 }
+  claim @words.size * word_span == @free_in_page.size * page_size
+
+pub spec fn Occupancy.is_taken(self, at: Int) -> Bool { has_bit(@words, at) }
+
+spec fn has_bit(words: [u64], at: Int) -> Bool {
+  0 <= at < words.size * word_span and ((words[at / word_span] >> (at / grain % 64)) & 1) == 1
+}
+
+// Whether the span was all free and is now all taken, or the reverse, and nothing else changed.
+pub spec fn Occupancy.has_marked(self, before: Occupancy, span: Span, is_taken: Bool) -> Bool {
+  @free_in_page.size == before.free_in_page.size
+    and span.end <= @free_in_page.size * page_size
+    and every at in 0..@free_in_page.size * page_size {
+      if span.start <= at < span.end {
+        @is_taken(at) == is_taken and before.is_taken(at) != is_taken
+      } else {
+        @is_taken(at) == before.is_taken(at)
+      }
+    }
+}
 
 pub fn Occupancy.new(page_count: Size) -> Occupancy {
   Occupancy {
-    words: List.filled(page_count * (page_size / word_span), u64(0)),
+    words: List.filled(page_count * words_per_page, u64(0)),
     free_in_page: List.filled(page_count, page_size),
     free_bytes: page_count * page_size,
   }
@@ -24,23 +45,49 @@ pub fn Occupancy.new(page_count: Size) -> Occupancy {
 
 pub fn Occupancy.region_size(self) -> Size { @free_in_page.size * page_size }
 
-pub fn Occupancy.is_page_empty(self, page: Size) -> Bool { @free_in_page[page] == page_size }
+// An empty page gets wiped, so this asks the bitmap itself, and not the count that's kept beside
+// it.
+pub fn Occupancy.is_page_empty(self, page: Size) -> Bool {
+  claim if result {
+    every at in page * page_size..(page + 1) * page_size { not @is_taken(at) }
+  }
+
+  @words[page * words_per_page..(page + 1) * words_per_page].all(word => word == 0)
+}
 
 // Panics if any of the span is taken already, since two values would then share bytes.
 pub fn Occupancy.mark_taken(edit self, span: Span) {
+  claim @has_marked(old self, span, is_taken: true)
+
   @flip(span, was_taken: false)
   @free_bytes -= span.size()
   for page in span.first_page()..=span.last_page() { @free_in_page[page] -= span.size_in(page) }
 }
 
 pub fn Occupancy.mark_free(edit self, span: Span) {
+  claim @has_marked(old self, span, is_taken: false)
+
   @flip(span, was_taken: true)
   @free_bytes += span.size()
   for page in span.first_page()..=span.last_page() { @free_in_page[page] += span.size_in(page) }
 }
 
 fn Occupancy.flip(edit self, span: Span, was_taken: Bool) {
-  for word in span.start / word_span..=(span.end - 1) / word_span {
+  require span.start % grain == 0 and span.end % grain == 0
+
+  claim @has_marked(old self, span, is_taken: not was_taken)
+
+  for word in span.start / word_span..(span.end - 1) / word_span + 1 {
+    invariant @words.size == old @words.size
+      and (word * word_span <= span.start or word <= @words.size)
+    invariant every at in 0..@words.size * word_span {
+      if span.start <= at < span.end and at / word_span < word {
+        has_bit(@words, at) != was_taken and has_bit(old @words, at) == was_taken
+      } else {
+        has_bit(@words, at) == has_bit(old @words, at)
+      }
+    }
+
     base = word * word_span
     mask = bit_range(max(span.start - base, 0) / grain, min(span.end - base, word_span) / grain)
     if (@words[word] & mask) != if was_taken { mask } else { 0 } { panic("two values overlap") }

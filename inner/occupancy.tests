@@ -21,6 +21,7 @@ test "it agrees with a list of flags" (steps: List<(Grain, Length)>, wanted: Len
 
   free_in_page = is_taken.chunks(page_size / grain).map(page => page.count(x => not x) * grain)
   expect occupancy.free_in_page == free_in_page and occupancy.free_bytes == free_in_page.sum()
+  for page, free in free_in_page { expect occupancy.is_page_empty(page) == (free == page_size) }
 
   var expected: Span? = none
   for first in reverse from..grain_count - wanted + 1 {
