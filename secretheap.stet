@@ -69,10 +69,13 @@ pub unique type SecretHeap {
   claim every pub method {
     if (old self).is_metered() { @is_metered() }
   }
+  claim every pub method {
+    if (old self).is_tidy() { @is_tidy() }
+  }
 
 // The heap will lock at most `allowance_pages` pages, and each only while a value is on it.
 pub fn SecretHeap.new(allowance_pages: Size) -> SecretHeap {
-  claim result.is_metered()
+  claim result.is_metered() and result.is_tidy()
 
   SecretHeap {
     vault: Vault(allowance_pages),
@@ -162,8 +165,7 @@ pub fn SecretHeap.resize(edit self, handle: Handle, size: Size) fails HeapError 
   growth = footprint(size) - span.size()
   if growth > @free_bytes() { fail HeapError.allowance_used_up }
   if growth > 0 { @grow(handle.id, footprint(size)) }
-  @values.at(handle.id).size = size
-  if size < old_size { @shrink(handle.id, size) }
+  if size < old_size { @shrink(handle.id, size) } else { @values.at(handle.id).size = size }
 }
 
 // Wipes the value, and unlocks any page that's left empty.
@@ -219,6 +221,11 @@ fn SecretHeap.value(self, handle: Handle) -> read Value {
 
 // Returns a free span on pages that are ready for a secret, or none if values have to move first.
 fn SecretHeap.find_place(edit self, size: Size, group: Group, spare_page: Size? = none) -> Span? {
+  claim if result is some(span) { span.size() == size } else { identical(@vault, old @vault) }
+  claim @vault.memory.bytes == old @vault.memory.bytes
+    and @vault.opened_only(old @vault, [], :closed)
+  claim identical(@layout.occupancy, old @layout.occupancy)
+
   can_lock = @vault.memory.locked_count < @vault.memory.lock_limit
   span = try @layout.choose(size, group, can_lock, spare_page)
   if @vault.guard(span) { span } else { none }
@@ -226,6 +233,11 @@ fn SecretHeap.find_place(edit self, size: Size, group: Group, spare_page: Size? 
 
 // Records that a value is now at this span. Its bytes are the caller's job, as in `move_out`.
 fn SecretHeap.move_in(edit self, id: Id<Value>, span: Span) {
+  claim if (old self).is_metered() { @is_metered() }
+  claim identical(@vault, old @vault) and @has_places_of(old self, except: id)
+  claim @has_put(old self, id, span)
+  claim @layout.occupancy.has_marked(old @layout.occupancy, span, is_taken: true)
+
   edit value = @values.at(id)
   value.span = span
   value.meter_offset = value.meter_offset.minus(@meters.reading(span))
@@ -235,6 +247,11 @@ fn SecretHeap.move_in(edit self, id: Id<Value>, span: Span) {
 }
 
 fn SecretHeap.move_out(edit self, id: Id<Value>) {
+  claim if (old self).is_metered() { @is_metered() }
+  claim identical(@vault, old @vault) and @has_places_of(old self, except: none)
+  claim (old @values).get(id) is some(value)
+    and @layout.occupancy.has_marked(old @layout.occupancy, value.span, is_taken: false)
+
   edit value = @values.at(id)
   value.meter_offset = value.meter_offset.plus(@meters.reading(value.span))
   @meters.stop_watching(value.span)
@@ -246,6 +263,7 @@ fn SecretHeap.wipe(edit self, span: Span) { @opening([span], [], (edit vault) =>
 // No value is on these pages, so opening them exposes none, but the meters count every opening.
 fn SecretHeap.give_back_empty_pages(edit self, vacated: Span) {
   claim if (old self).is_metered() { @is_metered() }
+  claim if (old self).is_tidy() { @is_tidy() }
   claim @vault.memory.bytes.size == old @vault.memory.bytes.size
   claim every at, byte in @vault.memory.bytes { byte == 0 or byte == (old @vault.memory.bytes)[at] }
 

@@ -57,6 +57,8 @@ fn SecretHeap.opening<R: Owned, E>(
 }
 
 fn SecretHeap.record_opening(edit self, spans: [Span], lent: [Handle], time: Duration) {
+  claim @has_places_of(old self, except: none)
+
   opening = @meters.record(spans, time)
   for handle in lent { @values.at(handle.id).accessed.add(opening) }
 }

@@ -3,18 +3,25 @@
 part of secretheap
 
 fn SecretHeap.shrink(edit self, id: Id<Value>, size: Size) {
+  proved require @values.get(id) is some(value) and size < value.size
+
   claim if (old self).is_metered() { @is_metered() }
+  claim if (old self).is_tidy() { @is_tidy() }
   claim (old @values).get(id) is some(value) and @is_blank(value.span.start + size, value.span.end)
 
   span = @values.at(id).span
   @wipe(Span { start: span.start + size, end: span.end })
+  @values.at(id).size = size
   @relocate(id, Span(span.start, footprint(size)))
   @give_back_empty_pages(span)
 }
 
 // Lengthens a value's span. The region has to have enough free bytes for the difference.
 fn SecretHeap.grow(edit self, id: Id<Value>, needed: Size) fails HeapError {
+  proved require @values.get(id) is some(value) and needed > value.span.size()
+
   claim if (old self).is_metered() { @is_metered() }
+  claim if (old self).is_tidy() { @is_tidy() }
   claim if fails { identical(@vault, old @vault) }
 
   Value { span, group, .. } = @values.at(id)
@@ -46,7 +53,9 @@ fn SecretHeap.grow(edit self, id: Id<Value>, needed: Size) fails HeapError {
 // be inside a value. If this fails, nothing has moved.
 fn SecretHeap.open_gap(edit self, at: Size, size: Size) -> Span fails HeapError {
   claim if (old self).is_metered() { @is_metered() }
+  claim if (old self).is_tidy() { @is_tidy() }
   claim if fails { identical(self, old self) }
+  claim @has_sizes_of(old self)
 
   // The window ends up full, so each of its pages is needed and none is left to give back.
   window = @layout.occupancy.window_with_room(at, size)
@@ -83,15 +92,23 @@ fn SecretHeap.values_between(self, start: Size, end: Size) -> List<Id<Value>> {
 // Gives a value a new span, whose pages are guarded. If that starts elsewhere, the bytes move and
 // their old place is wiped, so it can't be any shorter.
 fn SecretHeap.relocate(edit self, id: Id<Value>, target: Span) {
+  proved require @values.get(id) is some(value)
+    and (target.start == value.span.start or target.size() >= value.span.size())
+
   claim if (old self).is_metered() { @is_metered() }
+  claim if (old self).is_tidy() { @is_tidy() }
+  claim @has_places_of(old self, except: id) and @has_put(old self, id, target)
 
   source = @values.at(id).span
   if source == target { return }
-  if source.start != target.start {
-    copied = Span(target.start, source.size())
-    @opening([source, copied], [], (edit vault) => vault.move(source, copied))
-  }
-
+  if source.start != target.start { @move_bytes(source, Span(target.start, source.size())) }
   @move_out(id)
   @move_in(id, target)
+}
+
+fn SecretHeap.move_bytes(edit self, source: Span, target: Span) {
+  claim if (old self).is_metered() { @is_metered() }
+  claim @vault.has_moved(old @vault, source, target) and @has_places_of(old self, except: none)
+
+  @opening([source, target], [], (edit vault) => vault.move(source, target))
 }

@@ -27,3 +27,65 @@ spec fn SecretHeap.accessed_only(
     identical(@vault, before.vault)
   }
 }
+
+// Each value has a place of its own, and every byte that isn't part of a value is zero.
+spec fn SecretHeap.is_tidy(self) -> Bool {
+  @are_places_taken() and @are_places_apart() and @is_blank_outside_values()
+}
+
+spec fn SecretHeap.is_blank_outside_values(self) -> Bool {
+  every at, byte in @vault.memory.bytes {
+    byte == 0 or any id: Id<Value> {
+      @values.get(id) is some(value) and value.span.start <= at < value.span.start + value.size
+    }
+  }
+}
+
+spec fn SecretHeap.are_places_taken(self) -> Bool {
+  @layout.occupancy.free_in_page.size == @vault.memory.pages.size and every id: Id<Value> {
+    if @values.get(id) is some(value) {
+      value.span.end <= @vault.memory.bytes.size
+        and every at in value.span.start..value.span.end { @layout.occupancy.is_taken(at) }
+    }
+  }
+}
+
+spec fn SecretHeap.are_places_apart(self) -> Bool {
+  every a: Id<Value> {
+    every b: Id<Value> {
+      if a != b and @values.get(a) is some(one) and @values.get(b) is some(other) {
+        one.span.end <= other.span.start or other.span.end <= one.span.start
+      }
+    }
+  }
+}
+
+// Whether the same values are at the same places as before, with the same sizes, apart from one.
+spec fn SecretHeap.has_places_of(self, before: SecretHeap, except: Id<Value>?) -> Bool {
+  every id: Id<Value> {
+    @values.has(id) == before.values.has(id)
+      and if id != except
+          and @values.get(id) is some(value)
+          and before.values.get(id) is some(was) {
+            value.span == was.span and value.size == was.size
+          }
+  }
+}
+
+// Whether this value is now at this span, and has the size that it had before.
+spec fn SecretHeap.has_put(self, before: SecretHeap, id: Id<Value>, span: Span) -> Bool {
+  @values.get(id) is some(value)
+    and before.values.get(id) is some(was)
+    and value.span == span
+    and value.size == was.size
+}
+
+// Whether there are the same values as before, with the same sizes, wherever they are now.
+spec fn SecretHeap.has_sizes_of(self, before: SecretHeap) -> Bool {
+  every id: Id<Value> {
+    @values.has(id) == before.values.has(id)
+      and if @values.get(id) is some(value) and before.values.get(id) is some(was) {
+        value.span.size() == was.span.size() and value.size == was.size
+      }
+  }
+}

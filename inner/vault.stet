@@ -127,18 +127,7 @@ pub fn Vault.move(edit self, source: Span, target: Span) {
   require source.size() == target.size(), @guards(target)
 
   claim @opened_only(old self, [source, target], :writable)
-
-  // The bytes arrive, what they leave behind is zeroed, and nothing else changes.
-  claim every at in 0..@memory.bytes.size {
-    @memory.bytes[at]
-      == if target.start <= at < target.end {
-        (old @memory.bytes)[at - target.start + source.start]
-      } else if source.start <= at < source.end {
-        0
-      } else {
-        (old @memory.bytes)[at]
-      }
-  }
+  claim @has_moved(old self, source, target)
 
   @memory.protect(source, :writable)
   @memory.protect(target, :writable)
@@ -151,4 +140,22 @@ pub fn Vault.move(edit self, source: Span, target: Span) {
 
   @memory.protect(source, :closed)
   @memory.protect(target, :closed)
+}
+
+// Whether the bytes have arrived, what they left behind is zeroed, and nothing else has changed.
+pub spec fn Vault.has_moved(self, before: Vault, source: Span, target: Span) -> Bool {
+  was = before.memory.bytes
+  @memory.bytes.size == was.size
+    and source.end <= was.size
+    and source.size() == target.size()
+    and every at, byte in @memory.bytes {
+      byte
+        == if target.start <= at < target.end {
+          was[at - target.start + source.start]
+        } else if source.start <= at < source.end {
+          0
+        } else {
+          was[at]
+        }
+    }
 }
