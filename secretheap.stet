@@ -93,6 +93,18 @@ pub fn footprint(size: Size) -> Size { max(size, 1).round_up(grain) }
 // The label is for the audit. It's kept in ordinary memory, so put nothing secret in it.
 pub fn SecretHeap.store(edit self, edit source: [u8], group: Group, label: Str = "") -> Handle
     fails HeapError uses Clock {
+  claim if fails {
+    identical(@vault, old @vault)
+      and @has_contents_of(old self, except: none)
+      and source == old source
+  }
+
+  claim if succeeds {
+    every byte in source { byte == 0 }
+  }
+
+  claim if succeeds and (old self).is_tidy() { @has_added(old self, result, old source) }
+
   handle = @allocate(source.size, group, label)
   @write(handle, (edit bytes) => bytes.copy_from(source))
   source.fill(0)
@@ -102,22 +114,26 @@ pub fn SecretHeap.store(edit self, edit source: [u8], group: Group, label: Str =
 // Makes a value of `size` zeros, so that `write` can produce a secret in place.
 pub fn SecretHeap.allocate(edit self, size: Size, group: Group, label: Str = "") -> Handle
     fails HeapError uses Clock {
-  claim if fails { identical(@vault, old @vault) }
+  claim if fails {
+    identical(@vault, old @vault) and identical(@values, old @values)
+  }
+
+  claim if succeeds and (old self).is_tidy() {
+    @has_added(old self, result, repeated_byte(0, size))
+  }
 
   needed = footprint(size)
   if needed > @free_bytes() { fail HeapError.allowance_used_up }
   span = @find_place(needed, group) else @open_gap(@layout.where_to_slide(needed), needed)
-  serial = @made_count
-  @made_count += 1
-  id = @values.add(Value { span, size, group, label, serial })
-  @move_in(id, span)
-  Handle { id, serial }
+  prove if (old self).is_tidy() { @is_tidy() and @has_contents_of(old self, except: none) }
+  @add_value(span, size, group, label)
 }
 
 // Lends the value to `look`. Its pages are readable until that returns or fails.
 pub fn SecretHeap.read<R: Owned, E>(edit self, handle: Handle, look: fn([u8]) -> R fails E) -> R
     fails E | HeapError uses Clock {
   claim @accessed_only(old self, [handle], :readable)
+  claim @has_contents_of(old self, except: none)
 
   Value { span, size, .. } = @value(handle)
   @opening([span], [handle], (edit vault) => vault.read(span, bytes => look(bytes[..size])))
@@ -131,6 +147,7 @@ pub fn SecretHeap.read_together<R: Owned, E>(
   look: fn([[u8]]) -> R fails E,
 ) -> R fails E | HeapError uses Clock {
   claim @accessed_only(old self, handles, :readable)
+  claim @has_contents_of(old self, except: none)
 
   spans = handles.map(handle => @value(handle).span)
   sizes = handles.map(handle => @value(handle).size)
@@ -146,6 +163,7 @@ pub fn SecretHeap.write<R: Owned, E>(
   change: fn(edit [u8]) -> R fails E,
 ) -> R fails E | HeapError uses Clock {
   claim @accessed_only(old self, [handle], :writable)
+  claim if (old self).is_tidy() { @has_contents_of(old self, except: handle.id) }
 
   Value { span, size, .. } = @value(handle)
   @opening([span], [handle], (edit vault) => {
@@ -156,7 +174,14 @@ pub fn SecretHeap.write<R: Owned, E>(
 // Cuts the value short or pads it with zeros, and wipes whatever it leaves behind. The handle stays
 // the same. Only the growth has to fit in the allowance, and shrinking always succeeds.
 pub fn SecretHeap.resize(edit self, handle: Handle, size: Size) fails HeapError uses Clock {
-  claim if fails { identical(@vault, old @vault) }
+  claim if fails {
+    identical(@vault, old @vault) and identical(@values, old @values)
+  }
+
+  claim if succeeds and (old self).is_tidy() {
+    @was_resized(old self, handle.id, size) and @has_contents_of(old self, except: handle.id)
+  }
+
   claim if (old @values).get(handle.id) is some(value) and size < value.size {
     succeeds and @is_blank(value.span.start + size, value.span.end)
   }
@@ -175,12 +200,16 @@ pub fn SecretHeap.free(edit self, handle: Handle) fails HeapError uses Clock {
     none => fails
   }
 
+  claim not @values.has(handle.id)
+  claim if (old self).is_tidy() { @has_contents_of(old self, except: handle.id) }
+
   span = @value(handle).span
   @wipe(span)
   @freed.push(@audit_entry(handle.id, is_freed: true))
   @move_out(handle.id)
-  @give_back_empty_pages(span)
   _ = @values.remove(handle.id)
+  prove if (old self).is_tidy() { @is_tidy() and @has_contents_of(old self, except: handle.id) }
+  @give_back_empty_pages(span)
 }
 
 pub fn SecretHeap.size_of(self, handle: Handle) -> Size fails HeapError { @value(handle).size }
@@ -231,6 +260,20 @@ fn SecretHeap.find_place(edit self, size: Size, group: Group, spare_page: Size? 
   if @vault.guard(span) { span } else { none }
 }
 
+fn SecretHeap.add_value(edit self, span: Span, size: Size, group: Group, label: Str) -> Handle {
+  claim if (old self).is_metered() { @is_metered() }
+  claim if (old self).is_tidy() {
+    @is_tidy() and @has_added(old self, result, repeated_byte(0, size))
+  }
+
+  serial = @made_count
+  @made_count += 1
+  id = @values.add(Value { span, size, group, label, serial })
+  @move_in(id, span)
+  prove if (old self).is_tidy() { @is_blank(span.start, span.end) }
+  Handle { id, serial }
+}
+
 // Records that a value is now at this span. Its bytes are the caller's job, as in `move_out`.
 fn SecretHeap.move_in(edit self, id: Id<Value>, span: Span) {
   claim if (old self).is_metered() { @is_metered() }
@@ -258,18 +301,27 @@ fn SecretHeap.move_out(edit self, id: Id<Value>) {
   @layout.remove(value.span, value.group)
 }
 
-fn SecretHeap.wipe(edit self, span: Span) { @opening([span], [], (edit vault) => vault.wipe(span)) }
+fn SecretHeap.wipe(edit self, span: Span) {
+  claim if (old self).is_metered() { @is_metered() }
+  claim @vault.has_wiped(old @vault, span) and @has_places_of(old self, except: none)
 
-// No value is on these pages, so opening them exposes none, but the meters count every opening.
+  @opening([span], [], (edit vault) => vault.wipe(span))
+}
+
 fn SecretHeap.give_back_empty_pages(edit self, vacated: Span) {
   claim if (old self).is_metered() { @is_metered() }
-  claim if (old self).is_tidy() { @is_tidy() }
-  claim @vault.memory.bytes.size == old @vault.memory.bytes.size
-  claim every at, byte in @vault.memory.bytes { byte == 0 or byte == (old @vault.memory.bytes)[at] }
+  claim if (old self).is_tidy() { @is_tidy() and @has_contents_of(old self, except: none) }
+  claim @has_places_of(old self, except: none) and @has_only_wiped(old self)
 
-  for page in vacated.first_page()..=vacated.last_page() {
-    if @layout.occupancy.is_page_empty(page) {
-      @opening([Span.of_page(page)], [], (edit vault) => vault.give_back(page))
-    }
-  }
+  for page in vacated.first_page()..=vacated.last_page() { @give_back_if_empty(page) }
+}
+
+// No value is on the page, so opening it exposes none, but the meters count every opening.
+fn SecretHeap.give_back_if_empty(edit self, page: Size) {
+  claim if (old self).is_metered() { @is_metered() }
+  claim if (old self).is_tidy() { @is_tidy() and @has_contents_of(old self, except: none) }
+  claim @has_places_of(old self, except: none) and @has_only_wiped(old self)
+
+  if not @layout.occupancy.is_page_empty(page) { return }
+  @opening([Span.of_page(page)], [], (edit vault) => vault.give_back(page))
 }

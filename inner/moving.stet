@@ -6,12 +6,17 @@ fn SecretHeap.shrink(edit self, id: Id<Value>, size: Size) {
   proved require @values.get(id) is some(value) and size < value.size
 
   claim if (old self).is_metered() { @is_metered() }
-  claim if (old self).is_tidy() { @is_tidy() }
+  claim if (old self).is_tidy() { @is_tidy() and @has_contents_of(old self, except: id) }
+  claim if (old self).is_tidy() { @was_resized(old self, id, size) }
   claim (old @values).get(id) is some(value) and @is_blank(value.span.start + size, value.span.end)
 
   span = @values.at(id).span
   @wipe(Span { start: span.start + size, end: span.end })
   @values.at(id).size = size
+  prove if (old self).is_tidy() {
+    @is_tidy() and @has_contents_of(old self, except: id) and @was_resized(old self, id, size)
+  }
+
   @relocate(id, Span(span.start, footprint(size)))
   @give_back_empty_pages(span)
 }
@@ -21,8 +26,10 @@ fn SecretHeap.grow(edit self, id: Id<Value>, needed: Size) fails HeapError {
   proved require @values.get(id) is some(value) and needed > value.span.size()
 
   claim if (old self).is_metered() { @is_metered() }
-  claim if (old self).is_tidy() { @is_tidy() }
-  claim if fails { identical(@vault, old @vault) }
+  claim if (old self).is_tidy() { @is_tidy() and @has_contents_of(old self, except: none) }
+  claim if fails {
+    identical(@vault, old @vault) and identical(@values, old @values)
+  }
 
   Value { span, group, .. } = @values.at(id)
 
@@ -53,7 +60,7 @@ fn SecretHeap.grow(edit self, id: Id<Value>, needed: Size) fails HeapError {
 // be inside a value. If this fails, nothing has moved.
 fn SecretHeap.open_gap(edit self, at: Size, size: Size) -> Span fails HeapError {
   claim if (old self).is_metered() { @is_metered() }
-  claim if (old self).is_tidy() { @is_tidy() }
+  claim if (old self).is_tidy() { @is_tidy() and @has_contents_of(old self, except: none) }
   claim if fails { identical(self, old self) }
   claim @has_sizes_of(old self)
 
@@ -96,7 +103,7 @@ fn SecretHeap.relocate(edit self, id: Id<Value>, target: Span) {
     and (target.start == value.span.start or target.size() >= value.span.size())
 
   claim if (old self).is_metered() { @is_metered() }
-  claim if (old self).is_tidy() { @is_tidy() }
+  claim if (old self).is_tidy() { @is_tidy() and @has_contents_of(old self, except: none) }
   claim @has_places_of(old self, except: id) and @has_put(old self, id, target)
 
   source = @values.at(id).span
@@ -104,6 +111,10 @@ fn SecretHeap.relocate(edit self, id: Id<Value>, target: Span) {
   if source.start != target.start { @move_bytes(source, Span(target.start, source.size())) }
   @move_out(id)
   @move_in(id, target)
+  prove if (old self).is_tidy() { @are_places_taken() }
+  prove if (old self).is_tidy() { @are_places_apart() }
+  prove if (old self).is_tidy() { @is_blank_outside_values() }
+  prove if (old self).is_tidy() { @contents(id) == (old self).contents(id) }
 }
 
 fn SecretHeap.move_bytes(edit self, source: Span, target: Span) {

@@ -89,3 +89,39 @@ spec fn SecretHeap.has_sizes_of(self, before: SecretHeap) -> Bool {
       }
   }
 }
+
+// A value's bytes, or none if it has been freed.
+spec fn SecretHeap.contents(self, id: Id<Value>) -> [u8]? {
+  value = try @values.get(id)
+  if value.span.end > @vault.memory.bytes.size { return none }
+  @vault.memory.bytes[value.span.start..value.span.start + value.size]
+}
+
+// Whether there are the same values as before, with the same bytes, apart from one.
+spec fn SecretHeap.has_contents_of(self, before: SecretHeap, except: Id<Value>?) -> Bool {
+  every id: Id<Value> { id == except or @contents(id) == before.contents(id) }
+}
+
+// Whether the value is what it was before, cut short or padded with zeros to this size.
+spec fn SecretHeap.was_resized(self, before: SecretHeap, id: Id<Value>, size: Int) -> Bool {
+  @contents(id) is some(bytes)
+    and before.contents(id) is some(was)
+    and bytes.size == size
+    and every at, byte in bytes {
+      byte == if at < was.size { was[at] } else { 0 }
+    }
+}
+
+// Whether there's a new value with these bytes, and the others are as they were before.
+spec fn SecretHeap.has_added(self, before: SecretHeap, handle: Handle, bytes: [u8]) -> Bool {
+  not before.values.has(handle.id)
+    and @contents(handle.id) == bytes
+    and @has_contents_of(before, except: handle.id)
+}
+
+// Whether each byte is either zero or what it was before.
+spec fn SecretHeap.has_only_wiped(self, before: SecretHeap) -> Bool {
+  was = before.vault.memory.bytes
+  @vault.memory.bytes.size == was.size
+    and every at, byte in @vault.memory.bytes { byte == 0 or byte == was[at] }
+}

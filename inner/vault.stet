@@ -57,6 +57,7 @@ pub fn Vault.give_back(edit self, page: Size) {
   }
 
   claim @opened_only(old self, [Span.of_page(page)], :writable)
+  claim @has_wiped(old self, Span.of_page(page))
 
   span = Span.of_page(page)
   @wipe(span)
@@ -110,11 +111,7 @@ pub fn Vault.write<R: Owned, E>(edit self, span: Span, change: fn(edit [u8]) -> 
 
 pub fn Vault.wipe(edit self, span: Span) {
   claim @opened_only(old self, [span], :writable)
-
-  // The span is zeroed, and nothing else changes.
-  claim every at in 0..@memory.bytes.size {
-    @memory.bytes[at] == if span.start <= at < span.end { 0 } else { old @memory.bytes[at] }
-  }
+  claim @has_wiped(old self, span)
 
   @memory.protect(span, :writable)
   @memory.zero(span)
@@ -140,6 +137,14 @@ pub fn Vault.move(edit self, source: Span, target: Span) {
 
   @memory.protect(source, :closed)
   @memory.protect(target, :closed)
+}
+
+// Whether the span is zeroed, and no other byte has changed.
+pub spec fn Vault.has_wiped(self, before: Vault, span: Span) -> Bool {
+  was = before.memory.bytes
+  @memory.bytes.size == was.size and every at, byte in @memory.bytes {
+    byte == if span.start <= at < span.end { 0 } else { was[at] }
+  }
 }
 
 // Whether the bytes have arrived, what they left behind is zeroed, and nothing else has changed.
