@@ -125,3 +125,5 @@ spec fn SecretHeap.has_only_wiped(self, before: SecretHeap) -> Bool {
   @vault.memory.bytes.size == was.size
     and every at, byte in @vault.memory.bytes { byte == 0 or byte == was[at] }
 }
+
+pub spec fn SecretHeap.contents_of(self, handle: Handle) -> [u8]? { @contents(handle.id) }
