@@ -89,3 +89,14 @@ test "moving, shrinking and wiping a value count as exposure" with Clock = Ticki
     expect entry.exposed == Exposure { openings: 3, time: 3us } and entry.accessed == Exposure {}
   }
 }
+
+test "the audit lists values oldest first, and forgets all the freed ones when it's told to" {
+  var heap = SecretHeap(1)
+  handles = List.filled_by(5, _ => heap.allocate(4, Group(1)))
+  for n in [3, 0] { heap.free(handles[n]) }
+  newest = heap.allocate(4, Group(1))
+  expect heap.audit().map(entry => entry.handle) == handles + [newest]
+
+  heap.forget_freed()
+  expect heap.audit().map(entry => entry.handle) == [handles[1], handles[2], handles[4], newest]
+}

@@ -274,7 +274,7 @@ fn Model.inspect(self, heap: SecretHeap) {
   expect raw_region(heap) == region[..]
   expect List.filled_by(page_count, n => is_page_locked(heap, n)) == is_used
   expect heap.free_bytes() == @room() and not has_open_page(heap)
-  expect page_openings(heap) == @page_openings
+  expect page_openings(heap) == @page_openings and heap.locked_pages() == is_used.count(x => x)
 
   blank = List.filled(is_used.count(x => not x) * page, u8(0))
   expect heap.swap_image() == blank and heap.crash_dump() == blank
@@ -288,6 +288,7 @@ fn Model.check_audit(self, heap: SecretHeap) {
     for value in values {
       entry = reported.first_where(it => it.handle == value.handle) else panic("it's not audited")
       expect entry.exposed == value.exposed and entry.accessed == value.accessed
+      expect entry.group == Group(Int(value.guest))
     }
   }
 }

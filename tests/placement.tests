@@ -123,6 +123,17 @@ test "a large value joins its own group's page rather than a stranger's" {
   expect page_of(heap, scan) > page_of(heap, handles[0])
 }
 
+test "a large value passes over a page that its group shares, for one that it has to itself" {
+  var heap = SecretHeap(4)
+  handles = [1, 2, 3, 4].map(group => heap.allocate(if group == 1 { 8 } else { 16 }, Group(group)))
+  crowded = heap.allocate(8, Group(5))
+  heap.free(handles[2])
+  alone = heap.allocate(8, Group(5))
+  for n in [1, 3] { heap.free(handles[n]) }
+  scan = heap.allocate(page + 16, Group(5))
+  expect [crowded, alone, scan].map(handle => page_of(heap, handle)) == [0, 2, 2]
+}
+
 // The next two are the price of moving no other value while there's a gap. See NOTES.md.
 
 test "a large value shares a page if the only empty ones aren't next to each other" {
