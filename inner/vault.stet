@@ -13,6 +13,15 @@ pub unique type Vault { pub readonly memory: Memory }
   // No page is open between calls.
   claim every page in @memory.pages { page.access == :closed }
 
+  // A page is blank at the moment that it's unlocked.
+  claim every method {
+    before Memory.unlock(memory, unlocked) {
+      every at, byte in memory.bytes {
+        if at / page_size == unlocked { byte == 0 }
+      }
+    }
+  }
+
 fn is_guarded(memory: Memory, page: Size) -> Bool {
   memory.pages[page].is_locked and not memory.pages[page].is_dumped
 }
@@ -50,12 +59,6 @@ pub fn Vault.guard(edit self, span: Span) -> Bool {
 // Wipes a page and returns its lock to the system. The page should be blank already, but its
 // safety doesn't rest on that.
 pub fn Vault.give_back(edit self, page: Size) {
-  claim before Memory.unlock(memory, unlocked) {
-    every at, byte in memory.bytes {
-      if at / page_size == unlocked { byte == 0 }
-    }
-  }
-
   claim @opened_only(old self, [Span.of_page(page)], :writable)
   claim @has_wiped(old self, Span.of_page(page))
 
