@@ -1,3 +1,6 @@
+import sim
+import tasks
+
 fn memory_with_code() -> Memory {
   var memory = Memory(2)
   span = Span(page_size + 10, 4)
@@ -53,4 +56,34 @@ test "each opening of a page is counted once, however often it's asked for" {
   }
 
   expect memory.pages.map(page => (page.times_opened, page.times_writable)) == [(2, 1), (0, 0)]
+}
+
+type Touch = view | write | zero | copy_from_it | copy_to_it
+
+// The span runs from a writable page onto one with this access.
+fn faults(touch: Touch, access: Access) -> Bool {
+  tasks.isolated(() => {
+    var memory = Memory(2)
+    span = Span(page_size - 4, 8)
+    memory.protect(Span.of_page(0), :writable)
+    memory.protect(Span.of_page(1), access)
+    match touch {
+      :view => _ = memory.view(span)
+      :write => memory.write(span, (edit _) => {})
+      :zero => memory.zero(span)
+      :copy_from_it => memory.copy_to(span, 0)
+      :copy_to_it => memory.copy_to(Span(0, 8), span.start)
+    }
+  }) catch _ {
+    return true
+  }
+
+  false
+}
+
+test "touching a closed page faults, and so does changing one that's only readable" {
+  sim.allow_panics(2)
+  touch = each(Touch.all)
+  expect faults(touch, :closed) and not faults(touch, :writable)
+  expect faults(touch, :readable) == (touch is :write | :zero | :copy_to_it)
 }
