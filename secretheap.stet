@@ -65,10 +65,13 @@ pub unique type SecretHeap {
   freed: List<AuditEntry> = [],
   made_count: Int = 0,
 }
-  // inner/rules.stet defines what holds between calls.
+  // `new` starts both of these off, so they hold between calls. inner/rules.stet defines them.
+  // No page is opened without the audit's meters counting it.
   claim every pub method {
     if (old self).is_metered() { @is_metered() }
   }
+
+  // Nothing is left behind: the region has the live values, none overlapping, and otherwise zeros.
   claim every pub method {
     if (old self).is_tidy() { @is_tidy() }
   }
@@ -238,12 +241,6 @@ pub fn SecretHeap.crash_dump(self) -> List<u8> {
 // code has used up the process's limit. Pages that are locked already stay locked.
 pub fn SecretHeap.set_lock_limit(edit self, pages: Size) { @vault.set_lock_limit(pages) }
 
-spec fn SecretHeap.is_blank(self, start: Int, end: Int) -> Bool {
-  every at, byte in @vault.memory.bytes {
-    if start <= at < end { byte == 0 }
-  }
-}
-
 fn SecretHeap.value(self, handle: Handle) -> read Value {
   @values.get(handle.id) else fail HeapError.already_freed
 }
@@ -260,6 +257,7 @@ fn SecretHeap.find_place(edit self, size: Size, group: Group, spare_page: Size? 
   if @vault.guard(span) { span } else { none }
 }
 
+// The span is outside every value, so the new one starts as zeros with no page opened.
 fn SecretHeap.add_value(edit self, span: Span, size: Size, group: Group, label: Str) -> Handle {
   claim if (old self).is_metered() { @is_metered() }
   claim if (old self).is_tidy() {
