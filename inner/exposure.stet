@@ -62,8 +62,6 @@ pub fn Meters.record(edit self, spans: [Span], time: Duration) -> Opening {
   @opening_count += 1
   opening = Opening { number: @opening_count, time }
   for done, span in spans {
-    invariant @has_counted(old self, spans[..done], 0, 0)
-
     for page in span.first_page()..span.last_page() + 1 {
       invariant @has_counted(old self, spans[..done], span.first_page(), page)
 

@@ -78,8 +78,6 @@ fn Occupancy.flip(edit self, span: Span, was_taken: Bool) {
   claim @has_marked(old self, span, is_taken: not was_taken)
 
   for word in span.start / word_span..(span.end - 1) / word_span + 1 {
-    invariant @words.size == old @words.size
-      and (word * word_span <= span.start or word <= @words.size)
     invariant every at in 0..@words.size * word_span {
       if span.start <= at < span.end and at / word_span < word {
         has_bit(@words, at) != was_taken and has_bit(old @words, at) == was_taken
