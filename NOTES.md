@@ -14,11 +14,13 @@
   values to join the gaps, although that exposes them briefly and may mix groups.
 
 ## Rules that must always hold
-1. Once I free, shrink or move a value, none of its old bytes remain anywhere in the region.
+1. Once I free, shrink or move a value, none of its old bytes remain anywhere in the region. Every
+   byte that isn't part of a live value is zero.
 2. My values never reach swap space or a crash dump. They're only ever on locked pages, and a page
    is unlocked only after it's wiped.
 3. When the allowance runs out, my request fails and changes nothing. It never gets ordinary memory.
-4. No page can be read outside a scoped access, even after one that failed.
+4. No page can be read outside a scoped access, even after one that failed. An access opens only
+   its own values' pages, and a read can't write to them.
 5. I read back what I stored and nobody else's bytes, and a freed value's handle opens nothing.
 6. The audit counts all the time that a value's page was open, whoever opened it.
 7. Values that I use together share a page, and unrelated ones don't, as far as that needs no other

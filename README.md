@@ -57,20 +57,42 @@ demo/main.stet is a longer example. Your tests can inspect the raw region with t
 secretheap.fakes.
 
 ## What's proved
-- Between calls, every page that could be swapped or dumped holds only zeros, and every page is closed.
-- A page is all zeros at the moment that it's unlocked.
-- Freeing a value zeroes the place where it is, and shrinking one zeroes the part that's cut off.
-- The step that moves bytes delivers them, zeroes what they leave behind, and changes no others.
-- A refused `allocate` or `resize` changes no byte of the region, and no lock.
+- **Nothing is left behind.** After any series of calls, every byte of the region that isn't part
+  of a live value is zero. That includes wherever a value was before it moved, shrank or was freed.
+- **No value picks up another's bytes.** A new value is zeros, or what was stored. A resized one is
+  what it was, cut short or padded with zeros. Storing, accessing, resizing or freeing a value
+  leaves the others' bytes as they were, even if they have to move. `store` wipes its source.
+- **An access lends exactly the value's bytes,** and a write's edits are kept (proved.stet). Once
+  `free` returns, the value is gone, and a handle that has no value opens no page.
+- **An access opens only the pages of its values' places,** once each, and a read never makes one
+  writable. Every page is closed between calls, even after an access that failed.
+- **No opening goes uncounted.** For each page, the audit's meter has counted exactly as many
+  openings as the memory system has.
+- **Swap space and crash dumps get only zeros** between calls, and a page is all zeros at the moment
+  that it's unlocked.
+- **A refused `store`, `allocate` or `resize`** changes no value, no byte of the region and no lock,
+  and opens no page.
 
-The proofs cover calls that return, and the kinds of closure that this package passes. That secrets
-are only written to locked pages, and that no two values overlap, is checked on every call.
+The proofs stop here:
+- They cover calls that return or fail, and say nothing of one that panics. That a new place
+  overlaps no other value, and that a secret is only written to locked pages, is checked on every
+  call, and the proofs rely on those checks. That the checks never panic is only tested.
+- They cover the closures that this package passes. Those in proved.stet copy a value out, and
+  overwrite one with any bytes and may then fail.
+- They're about the simulated region, and not the process's own memory.
 
 ## What's only tested
-That the heap keeps track of where each value is, so that it reads back intact and no copy remains
-after any series of moves, is only tested. So are placement, when a request is granted, and the
-audit. tests/model.tests runs the heap beside a plain list, and compares every byte of the region
-after each step.
+- Placement, and that a request is granted whenever it fits.
+- The audit's times, and how it gets from the pages' meters to each value's entry. For a value that
+  moves, the model only checks limits on how many openings that request added.
+- That storing, resizing and freeing open no more pages than they need, and that a page is unlocked
+  as soon as it's empty.
+- That a freed value's handle never comes to name a later value.
+- That the simulated system faults, swaps and dumps as a real one would.
+
+tests/model.tests runs the heap beside a plain list. After each step it compares every byte of the
+region, each page's lock and openings, and where the value went. test/misuse.sh checks that copying
+or printing the heap, or keeping lent bytes, doesn't compile. Run it with `stet test --scripts`.
 
 ## Speed
 bench/main.stet stores and frees values of 4 to 64 bytes. These times are from one x86-64 machine.
