@@ -63,7 +63,7 @@ secretheap.fakes.
   what it was, cut short or padded with zeros. Storing, accessing, resizing or freeing a value
   leaves the others' bytes as they were, even if they have to move. `store` wipes its source.
 - **An access lends exactly the value's bytes,** and a write's edits are kept (proved.stet). Once
-  `free` returns, the value is gone, and a handle that has no value opens no page.
+  `free` returns, the value is gone, and an access to one that's gone opens no page.
 - **An access opens only the pages of its values' places,** once each, and a read never makes one
   writable. Every page is closed between calls, even after an access that failed.
 - **No opening goes uncounted.** For each page, the audit's meter has counted exactly as many
