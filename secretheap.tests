@@ -45,6 +45,15 @@ test "a freed value's handle doesn't open the value that takes its place" {
   expect heap.holds(fresh, "0815")
 }
 
+test "a handle doesn't open a value in another heap" {
+  var heap = SecretHeap(1), other = SecretHeap(1)
+  stale = heap.keep("4711")
+  heap.free(stale)
+  _ = other.keep("0815")
+  seen = other.read(stale, bytes => copy bytes) catch _ { [] }
+  expect seen.is_empty()
+}
+
 test "a request beyond the allowance fails, and leaves its source alone" {
   var heap = SecretHeap(1), typed = copy "4711".bytes
   _ = heap.allocate(page_size, booking)
