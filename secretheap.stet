@@ -6,6 +6,7 @@ pub module
 
 part inner/auditing, inner/moving, inner/rules
 
+import clock { random_id }
 import idmap { Id, IdMap }
 import ./inner/exposure { Meter, Meters }
 import ./inner/layout { Layout }
@@ -26,7 +27,7 @@ pub type Exposure = exposure.Exposure
 
 // Refers to a value until it's freed, and to nothing afterward. Nothing ties a handle to one heap,
 // so use it only with the heap that it came from.
-pub type Handle { id: Id<Value>, serial: Int }
+pub type Handle { heap: Int, id: Id<Value>, serial: Int }
 
 Handle is Equal
 
@@ -57,6 +58,7 @@ type Value {
 
 // It's unique, so an assignment can't copy the secrets.
 pub unique type SecretHeap {
+  identity: Int,  // Tells this heap's handles from another's, whose ids start at the same number.
   vault: Vault,
   layout: Layout,
   values: IdMap<Value>,
@@ -77,10 +79,11 @@ pub unique type SecretHeap {
   }
 
 // The heap will lock at most `allowance_pages` pages, and each only while a value is on it.
-pub fn SecretHeap.new(allowance_pages: Size) -> SecretHeap {
+pub fn SecretHeap.new(allowance_pages: Size) -> SecretHeap uses Random {
   claim result.is_metered() and result.is_tidy()
 
   SecretHeap {
+    identity: random_id(Int.max_value()),
     vault: Vault(allowance_pages),
     layout: Layout(allowance_pages),
     values: IdMap(),
@@ -135,6 +138,7 @@ pub fn SecretHeap.allocate(edit self, size: Size, group: Group, label: Str = "")
 // Lends the value to `look`. Its pages are readable until that returns or fails.
 pub fn SecretHeap.read<R: Owned, E>(edit self, handle: Handle, look: fn([u8]) -> R fails E) -> R
     fails E | HeapError uses Clock {
+  claim if not (old self).has(handle) { fails and identical(self, old self) }
   claim @accessed_only(old self, [handle], :readable)
   claim @has_contents_of(old self, except: none)
 
@@ -149,6 +153,10 @@ pub fn SecretHeap.read_together<R: Owned, E>(
   handles: [Handle],
   look: fn([[u8]]) -> R fails E,
 ) -> R fails E | HeapError uses Clock {
+  claim if any handle in handles { not (old self).has(handle) } {
+    fails and identical(self, old self)
+  }
+
   claim @accessed_only(old self, handles, :readable)
   claim @has_contents_of(old self, except: none)
 
@@ -165,6 +173,7 @@ pub fn SecretHeap.write<R: Owned, E>(
   handle: Handle,
   change: fn(edit [u8]) -> R fails E,
 ) -> R fails E | HeapError uses Clock {
+  claim if not (old self).has(handle) { fails and identical(self, old self) }
   claim @accessed_only(old self, [handle], :writable)
   claim if (old self).is_tidy() { @has_contents_of(old self, except: handle.id) }
 
@@ -177,6 +186,7 @@ pub fn SecretHeap.write<R: Owned, E>(
 // Cuts the value short or pads it with zeros, and wipes whatever it leaves behind. The handle stays
 // the same. Only the growth has to fit in the allowance, and shrinking always succeeds.
 pub fn SecretHeap.resize(edit self, handle: Handle, size: Size) fails HeapError uses Clock {
+  claim if not (old self).has(handle) { fails and identical(self, old self) }
   claim if fails {
     identical(@vault, old @vault) and identical(@values, old @values)
   }
@@ -185,7 +195,7 @@ pub fn SecretHeap.resize(edit self, handle: Handle, size: Size) fails HeapError 
     @was_resized(old self, handle.id, size) and @has_contents_of(old self, except: handle.id)
   }
 
-  claim if (old @values).get(handle.id) is some(value) and size < value.size {
+  claim if (old self).value_of(handle) is some(value) and size < value.size {
     succeeds and @is_blank(value.span.start + size, value.span.end)
   }
 
@@ -198,12 +208,12 @@ pub fn SecretHeap.resize(edit self, handle: Handle, size: Size) fails HeapError 
 
 // Wipes the value, and unlocks any page that's left empty.
 pub fn SecretHeap.free(edit self, handle: Handle) fails HeapError uses Clock {
-  claim match (old @values).get(handle.id) {
-    some(value) => succeeds and @is_blank(value.span.start, value.span.end)
-    none => fails
+  claim if not (old self).has(handle) { fails and identical(self, old self) }
+  claim if (old self).value_of(handle) is some(value) {
+    succeeds and @is_blank(value.span.start, value.span.end)
   }
 
-  claim not @values.has(handle.id)
+  claim not @has(handle)
   claim if (old self).is_tidy() { @has_contents_of(old self, except: handle.id) }
 
   span = @value(handle).span
@@ -215,7 +225,11 @@ pub fn SecretHeap.free(edit self, handle: Handle) fails HeapError uses Clock {
   @give_back_empty_pages(span)
 }
 
-pub fn SecretHeap.size_of(self, handle: Handle) -> Size fails HeapError { @value(handle).size }
+pub fn SecretHeap.size_of(self, handle: Handle) -> Size fails HeapError {
+  claim if @value_of(handle) is some(value) { succeeds and result == value.size } else { fails }
+
+  @value(handle).size
+}
 
 // The allowance, less the footprint of each value. A value fits if its footprint is no more than
 // this, however scattered the free bytes are.
@@ -269,7 +283,7 @@ fn SecretHeap.add_value(edit self, span: Span, size: Size, group: Group, label: 
   id = @values.add(Value { span, size, group, label, serial })
   @move_in(id, span)
   prove if (old self).is_tidy() { @is_blank(span.start, span.end) }
-  Handle { id, serial }
+  Handle { heap: @identity, id, serial }
 }
 
 // Records that a value is now at this span. Its bytes are the caller's job, as in `move_out`.

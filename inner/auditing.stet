@@ -29,7 +29,7 @@ pub fn SecretHeap.forget_freed(edit self) { @freed.clear() }
 fn SecretHeap.audit_entry(self, id: Id<Value>, is_freed: Bool) -> AuditEntry {
   value = @values.at(id)
   AuditEntry {
-    handle: Handle { id, serial: value.serial },
+    handle: Handle { heap: @identity, id, serial: value.serial },
     label: value.label,
     group: value.group,
     is_freed,

@@ -46,6 +46,13 @@ spec fn SecretHeap.are_places_taken(self) -> Bool {
 
 // What the calls promise.
 
+// The value that a handle refers to, or none if that has been freed or belongs to another heap.
+spec fn SecretHeap.value_of(self, handle: Handle) -> read Value? {
+  if handle.heap == @identity { @values.get(handle.id) } else { none }
+}
+
+spec fn SecretHeap.has(self, handle: Handle) -> Bool { @value_of(handle) is not none }
+
 // A value's bytes, or none if it has been freed.
 spec fn SecretHeap.contents(self, id: Id<Value>) -> [u8]? {
   value = try @values.get(id)
@@ -53,8 +60,10 @@ spec fn SecretHeap.contents(self, id: Id<Value>) -> [u8]? {
   @vault.memory.bytes[value.span.start..value.span.start + value.size]
 }
 
-// The same, for claims in other modules.
-pub spec fn SecretHeap.contents_of(self, handle: Handle) -> [u8]? { @contents(handle.id) }
+// The same by handle, so it's also none if that came from another heap.
+pub spec fn SecretHeap.contents_of(self, handle: Handle) -> [u8]? {
+  if @has(handle) { @contents(handle.id) } else { none }
+}
 
 // Whether there are the same values as before, with the same bytes, apart from one.
 spec fn SecretHeap.has_contents_of(self, before: SecretHeap, except: Id<Value>?) -> Bool {
@@ -64,7 +73,7 @@ spec fn SecretHeap.has_contents_of(self, before: SecretHeap, except: Id<Value>?)
 // Whether there's a new value with these bytes, and the others are as they were before.
 spec fn SecretHeap.has_added(self, before: SecretHeap, handle: Handle, bytes: [u8]) -> Bool {
   not before.values.has(handle.id)
-    and @contents(handle.id) == bytes
+    and @contents_of(handle) == bytes
     and @has_contents_of(before, except: handle.id)
 }
 
@@ -85,14 +94,14 @@ spec fn SecretHeap.is_blank(self, start: Int, end: Int) -> Bool {
 }
 
 // Whether these values' pages were opened once since `before`, with this access, and no others. If
-// one of the values had been freed, it's whether none was opened.
+// the heap didn't have one of the values, it's whether none was opened.
 spec fn SecretHeap.accessed_only(
   self,
   before: SecretHeap,
   handles: [Handle],
   access: Access,
 ) -> Bool {
-  if every handle in handles { before.values.has(handle.id) } {
+  if every handle in handles { before.has(handle) } {
     @vault.opened_only(
       before.vault,
       handles.filter_map(handle => before.values.get(handle.id)?.span),
