@@ -21,7 +21,8 @@
 3. When the allowance runs out, my request fails and changes nothing. It never gets ordinary memory.
 4. No page can be read outside a scoped access, even after one that failed. An access opens only
    its own values' pages, and a read can't write to them.
-5. I read back what I stored and nobody else's bytes, and a freed value's handle opens nothing.
+5. I read back what I stored and nobody else's bytes, and a freed value's handle opens nothing. Nor
+   does another heap's.
 6. The audit counts all the time that a value's page was open, whoever opened it.
 7. Values that I use together share a page, and unrelated ones don't, as far as that needs no other
    value to move. So whenever I store a value, or one outgrows its place:

@@ -8,7 +8,8 @@ from its operating system.
 
 ## Using it
 Add it with `stet add DIR guesthouse/secretheap`, where DIR is this folder, and grant it
-`may use Clock`, which times the audit.
+`may use Clock, Random`. The clock times the audit, and a random number tells one heap's handles
+from another's.
 
 ```stet
 import guesthouse/secretheap { Group, SecretHeap }
@@ -45,13 +46,13 @@ heap never moves a value just to separate groups. Rule 7 in NOTES.md says exactl
 A value takes its size rounded up to 8 bytes, and at least 8. A request fails with
 `:allowance_used_up` exactly when it needs more than `free_bytes()`, since the heap moves values to
 join scattered gaps. Under a lock limit that's lower than the allowance, it may also fail with
-`:lock_refused`. A freed value's handle gives `:already_freed`.
+`:lock_refused`. A freed value's handle gives `:already_freed`, and another heap's
+gives `:wrong_heap`.
 
 The heap can't be copied or printed, and a closure can't keep the bytes that it's lent. The rest is
 up to you:
 - What a closure copies out is ordinary memory. So are labels, groups and sizes.
 - Free each value before you drop the heap, since dropping it wipes nothing.
-- Use a handle only with the heap that it came from.
 
 demo/main.stet is a longer example. Your tests can inspect the raw region with the helpers in
 secretheap.fakes.
@@ -63,7 +64,8 @@ secretheap.fakes.
   what it was, cut short or padded with zeros. Storing, accessing, resizing or freeing a value
   leaves the others' bytes as they were, even if they have to move. `store` wipes its source.
 - **An access lends exactly the value's bytes,** and a write's edits are kept (proved.stet). Once
-  `free` returns, the value is gone, and an access to one that's gone opens no page.
+  `free` returns, the value is gone. A call with its handle, or with one from another heap, fails
+  and changes nothing.
 - **An access opens only the pages of its values' places,** once each, and a read never makes one
   writable. Every page is closed between calls, even after an access that failed.
 - **No opening goes uncounted.** For each page, the audit's meter has counted exactly as many
@@ -79,6 +81,7 @@ The proofs stop here:
   call, and the proofs rely on those checks. That the checks never panic is only tested.
 - They cover the closures that this package passes. Those in proved.stet copy a value out, and
   overwrite one with any bytes and may then fail.
+- They take it that two heaps drew different random numbers, which have 63 bits.
 - They're about the simulated region, and not the process's own memory.
 
 ## What's only tested

@@ -25,8 +25,7 @@ pub type Group = layout.Group
 // How many times a value was readable (`openings`), and for how long in all (`time`).
 pub type Exposure = exposure.Exposure
 
-// Refers to a value until it's freed, and to nothing afterward. Nothing ties a handle to one heap,
-// so use it only with the heap that it came from.
+// Refers to a value until it's freed, and to nothing afterward. Any other heap refuses it.
 pub type Handle { heap: Int, id: Id<Value>, serial: Int }
 
 Handle is Equal
@@ -35,6 +34,7 @@ pub type HeapError =
   | allowance_used_up
   | lock_refused  // The allowance has room, but the system won't lock another page.
   | already_freed
+  | wrong_heap
 
 HeapError is Shown {
   fn text(self) -> Text {
@@ -42,6 +42,7 @@ HeapError is Shown {
       :allowance_used_up => "the allowance of locked pages has no room for the value"
       :lock_refused => "the system refused to lock another page"
       :already_freed => "the value has been freed"
+      :wrong_heap => "the handle came from another heap"
     }
   }
 }
@@ -256,6 +257,7 @@ pub fn SecretHeap.crash_dump(self) -> List<u8> {
 pub fn SecretHeap.set_lock_limit(edit self, pages: Size) { @vault.set_lock_limit(pages) }
 
 fn SecretHeap.value(self, handle: Handle) -> read Value {
+  if handle.heap != @identity { fail HeapError.wrong_heap }
   @values.get(handle.id) else fail HeapError.already_freed
 }
 

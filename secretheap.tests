@@ -49,9 +49,14 @@ test "a handle doesn't open a value in another heap" {
   var heap = SecretHeap(1), other = SecretHeap(1)
   stale = heap.keep("4711")
   heap.free(stale)
-  _ = other.keep("0815")
-  seen = other.read(stale, bytes => copy bytes) catch _ { [] }
-  expect seen.is_empty()
+  theirs = other.keep("0815")
+  expect other.holds(stale, "0815") fails HeapError.wrong_heap
+  expect other.read_together([theirs, stale], both => both.size) fails HeapError.wrong_heap
+  expect other.write(stale, (edit bytes) => bytes.fill(1)) fails HeapError.wrong_heap
+  expect other.resize(stale, 0) fails HeapError.wrong_heap
+  expect other.free(stale) fails HeapError.wrong_heap
+  expect other.size_of(stale) fails HeapError.wrong_heap
+  expect stale != theirs and other.holds(theirs, "0815")
 }
 
 test "a request beyond the allowance fails, and leaves its source alone" {
