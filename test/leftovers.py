@@ -1,0 +1,74 @@
+#!/usr/bin/env python3
+"""Builds a program that uses the heap, and searches its real memory for what it should have wiped.
+
+A test in Stet can't see this. An optimizer drops a wipe only if nothing reads the bytes afterward,
+and a test has to read them.
+"""
+import os
+import subprocess
+import sys
+import tempfile
+
+# `fill` works the secret out as it runs, so that the program's own code doesn't contain it.
+PROGRAM = """
+import secretheap { Group, SecretHeap }
+import tasks
+
+fn fill(edit bytes: [u8]) {
+  step = Env.args().size + 1
+  for at in 0..bytes.size { bytes[at] = u8(65 + (at * step) % 7) }
+}
+
+fn main() {
+  var heap = SecretHeap(2)
+  STEPS
+  Console.print("{heap.locked_pages()} locked")
+  _ = tasks.sleep(60s)
+}
+"""
+SECRET = b"ABCDEFG" * 3
+
+STORE_ARRAY = "var typed = [u8(0); 2048]; fill(edit typed); code = heap.store(edit typed, Group(1))"
+
+# Each has a name, its steps, and whether the secret should be found. The first shows that it can be.
+CASES = [
+    ("a live value", f"{STORE_ARRAY}; _ = code", True),
+    ("an array that was stored", f"{STORE_ARRAY}; heap.free(code)", False),
+]
+
+
+def has_secret(pid):
+    with open(f"/proc/{pid}/maps") as maps, open(f"/proc/{pid}/mem", "rb", 0) as memory:
+        for line in maps:
+            addresses, permissions = line.split()[:2]
+            if not permissions.startswith("rw"):
+                continue
+            start, end = (int(address, 16) for address in addresses.split("-"))
+            memory.seek(start)
+            if SECRET in memory.read(end - start):
+                return True
+    return False
+
+
+def leaves_secret(steps):
+    with tempfile.TemporaryDirectory(dir="tmp") as folder:
+        source, program = f"{folder}/leftovers.stet", f"{folder}/leftovers"
+        with open(source, "w") as file:
+            file.write(PROGRAM.replace("STEPS", steps))
+        subprocess.run(["stet", "build", source, "-o", program], check=True)
+        with subprocess.Popen([program], stdout=subprocess.PIPE) as process:
+            try:
+                assert process.stdout.readline().endswith(b" locked\n")
+                return has_secret(process.pid)
+            finally:
+                process.kill()
+
+
+if not os.path.exists("/proc/self/mem"):
+    with open(os.environ["SKIP_FILE"], "w") as file:
+        file.write("this system has no /proc to read a program's memory from")
+    sys.exit()
+
+os.makedirs("tmp", exist_ok=True)
+wrong = [name for name, steps, expected in CASES if leaves_secret(steps) != expected]
+sys.exit(f"Wrong about whether the secret is in memory: {', '.join(wrong)}" if wrong else 0)
