@@ -19,21 +19,35 @@ fn fill(edit bytes: [u8]) {
   for at in 0..bytes.size { bytes[at] = u8(65 + (at * step) % 7) }
 }
 
-fn main() {
+fn use_heap() -> Size {
   var heap = SecretHeap(2)
   STEPS
-  Console.print("{heap.locked_pages()} locked")
+  heap.locked_pages()
+}
+
+fn main() {
+  Console.print("{use_heap()} locked")
   _ = tasks.sleep(60s)
 }
 """
 SECRET = b"ABCDEFG" * 3
 
-STORE_ARRAY = "var typed = [u8(0); 2048]; fill(edit typed); code = heap.store(edit typed, Group(1))"
+ARRAY = "var typed = [u8(0); 2048]; fill(edit typed)"
+LIST = "var typed = List.filled(2048, u8(0)); fill(edit typed)"
+STORE = "code = heap.store(edit typed, Group(1))"
+WRITE = "code = heap.allocate(2048, Group(1)); heap.write(code, (edit bytes) => fill(edit bytes))"
+NEIGHBOR = "_ = heap.allocate(8, Group(1))"
 
 # Each has a name, its steps, and whether the secret should be found. The first shows that it can be.
+# There's one for each kind of wipe, as a program of its own, since a lone call gets inlined.
 CASES = [
-    ("a live value", f"{STORE_ARRAY}; _ = code", True),
-    ("an array that was stored", f"{STORE_ARRAY}; heap.free(code)", False),
+    ("a value that was never freed", WRITE, True),
+    ("an array that was stored", f"{ARRAY}; {STORE}; heap.free(code)", False),
+    ("a list that was stored", f"{LIST}; {STORE}; heap.free(code)", False),
+    ("a freed value", f"{WRITE}; heap.free(code)", False),
+    ("a value on a page still in use", f"{WRITE}; {NEIGHBOR}; heap.free(code)", False),
+    ("a value that shrank", f"{WRITE}; heap.resize(code, 8)", False),
+    ("a value that moved", f"{WRITE}; {NEIGHBOR}; heap.resize(code, 3000); heap.free(code)", False),
 ]
 
 
