@@ -91,11 +91,13 @@ The proofs stop here:
 - That storing, resizing and freeing open no more pages than they need, and that a page is unlocked
   as soon as it's empty.
 - That a freed value's handle never comes to name a later value.
+- That the optimizer keeps each wipe, including that of `store`'s source.
 - That the simulated system faults, swaps and dumps as a real one would.
 
 tests/model.tests runs the heap beside a plain list. After each step it compares every byte of the
 region, each page's lock and openings, and where the value went. test/misuse.sh checks that copying
-or printing the heap, or keeping lent bytes, doesn't compile. Run it with `stet test --scripts`.
+or printing the heap, or keeping lent bytes, doesn't compile. test/leftovers.py searches a built
+program's real memory for what should have been wiped. Run those two with `stet test --scripts`.
 
 ## Speed
 bench/main.stet stores and frees values of 4 to 64 bytes. These times are from one x86-64 machine.

@@ -15,6 +15,7 @@ import ./inner/occupancy { grain }
 import ./inner/span { Span }
 import ./inner/span as addresses
 import ./inner/vault { Vault }
+import ./inner/wiping { wipe_bytes }
 
 pub const page_size = addresses.page_size
 
@@ -114,7 +115,7 @@ pub fn SecretHeap.store(edit self, edit source: [u8], group: Group, label: Str =
 
   handle = @allocate(source.size, group, label)
   @write(handle, (edit bytes) => bytes.copy_from(source))
-  source.fill(0)
+  wipe_bytes(edit source)
   handle
 }
 

@@ -4,6 +4,7 @@
 // and unlocks a page without wiping it. Touching a closed page panics, as a real one would fault.
 
 import ./span { Span, any_touches, page_size }
+import ./wiping { wipe_bytes }
 
 pub type Access = closed | readable | writable
 
@@ -130,7 +131,7 @@ pub fn Memory.write<R: Owned, E>(edit self, span: Span, change: fn(edit [u8]) ->
 pub fn Memory.zero(edit self, span: Span) {
   require @can_write(span)
 
-  @bytes[span.start..span.end].fill(0)
+  wipe_bytes(edit @bytes[span.start..span.end])
 }
 
 // Like memmove, this allows the two places to overlap.
