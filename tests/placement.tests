@@ -152,3 +152,32 @@ test "a group that had to share puts its next value on an empty page, and leaves
   later = heap.allocate(6, Group(3))
   expect [handles[0], handles[2], later].map(handle => page_of(heap, handle)) == [0, 0, 1]
 }
+
+// Gives each of four bookings a page, and fills it with 256 values.
+fn fill_four_pages(edit heap: SecretHeap) -> List<List<Handle>> {
+  List.filled_by(4, group => List.filled_by(page / 16, _ => heap.allocate(16, Group(group))))
+}
+
+fn openings_of(heap: SecretHeap, group: Int) -> Int {
+  heap.audit().filter(entry => entry.group == Group(group)).sum(entry => entry.exposed.openings)
+}
+
+test "a group whose page has scattered room makes a gap there, and disturbs no other group" {
+  var heap = SecretHeap(4)
+  bookings = fill_four_pages(edit heap)
+  heap.free(bookings[0][0])
+  for n in 0..page / 16 by 2 { heap.free(bookings[3][n]) }
+  before = [0, 1, 2].map(group => openings_of(heap, group))
+  code = heap.allocate(24, Group(3))
+  expect page_of(heap, code) == 3 and [0, 1, 2].map(group => openings_of(heap, group)) == before
+}
+
+test "a growing value uses the room before it on its page, and disturbs no other group" {
+  var heap = SecretHeap(4)
+  bookings = fill_four_pages(edit heap)
+  for booking in [0, 3] { heap.free(bookings[booking][0]) }
+  before = [1, 2, 3].map(group => openings_of(heap, group))
+  heap.resize(bookings[0][100], 24)
+  expect [1, 2, 3].map(group => openings_of(heap, group)) == before
+  expect bookings[0][1..].all(handle => page_of(heap, handle) == 0)
+}
