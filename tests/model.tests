@@ -4,7 +4,7 @@ import random
 import secretheap { Exposure, Group, Handle, HeapError, SecretHeap }
 import secretheap { address_of, has_open_page, is_page_locked, page_openings, raw_region }
 import tasks
-import ./placement { Area, Neighbor, Surroundings }
+import ./placement { Area, Neighbor, Surroundings, is_within }
 
 const page = 4096
 const page_count = 4
@@ -202,7 +202,9 @@ fn Model.take_step(edit self, edit heap: SecretHeap, step: Step, salt: Int) {
 }
 
 fn Model.store(edit self, edit heap: SecretHeap, bytes: [u8], guest: Guest) {
-  best_gaps = surroundings(heap, @live, guest, @lock_limit).best_gaps(space_for(bytes.size))
+  around = surroundings(heap, @live, guest, @lock_limit)
+  best_gaps = around.best_gaps(space_for(bytes.size))
+  best_runs = around.best_runs(space_for(bytes.size), old_place: none)
   var source = copy bytes, handles = List<Handle>()
   is_granted = @is_granted(edit heap, space_for(bytes.size), (edit it) => {
     handles.push(it.store(edit source, Group(Int(guest))))
@@ -212,7 +214,7 @@ fn Model.store(edit self, edit heap: SecretHeap, bytes: [u8], guest: Guest) {
   expect is_granted or best_gaps.is_empty()
   handle = handles.first() else return
   start = address_of(heap, handle)
-  @check_place(heap, handle, bytes.size, best_gaps)
+  @check_place(heap, handle, bytes.size, best_gaps, best_runs)
   @follow_moves(heap, [pages_of(start, space_for(bytes.size))])
   @live.push(Stored { handle, bytes, guest, start })
   @access([@live.size - 1], 0s)
@@ -228,8 +230,9 @@ fn Model.resize(edit self, edit heap: SecretHeap, at: Size, size: Size) {
     around.best_gaps(space_for(size))
   }
 
+  best_runs = around.best_runs(space_for(size), old_place: @live[at].area())
   if @is_granted(edit heap, extra, (edit it) => it.resize(handle, size)) {
-    @check_place(heap, handle, size, best_gaps)
+    @check_place(heap, handle, size, best_gaps, best_runs)
     @follow_moves(heap, [])
     old_size = @live[at].bytes.size
     if size < old_size {
@@ -251,12 +254,34 @@ fn surroundings(heap: SecretHeap, others: [Stored], guest: Guest, lock_limit: In
   }
 }
 
-// If there was a gap for a value, it went in one of the best, and no other value moved.
-fn Model.check_place(self, heap: SecretHeap, handle: Handle, size: Size, best_gaps: [Area]) {
-  if best_gaps.is_empty() { return }
+// If there was a gap for a value, it went in one of the best, and no other value moved. If not,
+// everything happened within one of the best runs of pages.
+fn Model.check_place(
+  self,
+  heap: SecretHeap,
+  handle: Handle,
+  size: Size,
+  best_gaps: [Area],
+  best_runs: [Area],
+) {
   start = address_of(heap, handle)
-  expect best_gaps.any(gap => gap.0 <= start and start + space_for(size) <= gap.1)
-  expect @live.all(it => it.handle == handle or address_of(heap, it.handle) == it.start)
+  place = (start, start + space_for(size))
+  moved = @live.filter(it => it.handle != handle and address_of(heap, it.handle) != it.start)
+  if not best_gaps.is_empty() {
+    expect best_gaps.any(gap => is_within(place, gap)) and moved.is_empty()
+    return
+  }
+
+  // Under a lock limit, a larger value may take any gap.
+  if size > page and @lock_limit < page_count and moved.is_empty() { return }
+
+  var touched: List<Area> = [place]
+  for value in moved {
+    touched.push(value.area())
+    touched.push(Stored { ..value, start: address_of(heap, value.handle) }.area())
+  }
+
+  expect best_runs.any(run => touched.all(area => is_within(area, run)))
 }
 
 // The region holds each live value once and zeros elsewhere, and just the pages in use are locked.

@@ -18,6 +18,8 @@ fn whole_pages(area: Area) -> Area { (area.0 / page * page, area.1.round_up(page
 
 fn overlap(a: Area, b: Area) -> Bool { a.0 < b.1 and b.0 < a.1 }
 
+pub fn is_within(inner: Area, outer: Area) -> Bool { outer.0 <= inner.0 and inner.1 <= outer.1 }
+
 // The gaps of at least `space` bytes that are left in `whole` between the obstacles.
 fn gaps(whole: Area, obstacles: [Area], space: Int) -> List<Area> {
   var found = List<Area>(), from = whole.0
@@ -74,6 +76,31 @@ fn Surroundings.gaps_across_pages(self, space: Int) -> List<List<Area>> {
     ),
     gaps(region, @neighbors.map(it => it.area), space),
   ]
+}
+
+// If there's no gap, values have to slide within one of these runs of pages. Of those that have
+// the room and can be locked, they have the fewest pages that other groups use, and then the fewest
+// pages. A run has all of a growing value's old place, or none of it.
+pub fn Surroundings.best_runs(self, space: Int, old_place: Area?) -> List<Area> {
+  var runs = List<((Int, Int), Area)>()
+  for first in 0..@is_locked.size {
+    for last in first..@is_locked.size {
+      run = (first * page, (last + 1) * page)
+      if old_place is some(place) and overlap(place, run) and not is_within(place, run) { continue }
+      if gaps(run, @neighbors.map(it => it.area), 1).sum(gap => gap.1 - gap.0) < space { continue }
+      pages = List.filled_by(last + 1 - first, n => first + n)
+      to_lock = pages.count(number => not @is_locked[number])
+      if to_lock > 0 and @is_locked.count(it => it) + to_lock > @lock_limit { continue }
+      runs.push(((pages.count(number => @has_stranger(number)), pages.size), run))
+    }
+  }
+
+  least = runs.map(((cost, _)) => cost).min()
+  runs.filter(((cost, _)) => cost == least).map(((_, run)) => run)
+}
+
+fn Surroundings.has_stranger(self, number: Int) -> Bool {
+  @neighbors.any(it => it.is_stranger and overlap(it.area, page_area(number)))
 }
 
 // Whether a value has room to grow to `space` bytes where it is, on the pages that it has.
