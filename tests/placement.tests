@@ -208,3 +208,20 @@ test "a growing value uses the room before it on its page, and disturbs no other
   expect [1, 2, 3].map(group => openings_of(heap, group)) == before
   expect bookings[0][1..].all(handle => page_of(heap, handle) == 0)
 }
+
+test "a request that fits on pages that can be locked isn't refused for lack of others" {
+  var heap = SecretHeap(4)
+  heap.set_lock_limit(2)
+  _ = heap.allocate(8, Group(1))
+  _ = heap.allocate(5000, Group(1))
+  expect heap.locked_pages() == 2
+}
+
+test "a value grows within its page if no other can be locked" {
+  var heap = SecretHeap(2)
+  heap.set_lock_limit(1)
+  handles = [2000, 96, 2000].map(size => heap.allocate(size, Group(1)))
+  heap.free(handles[0])
+  heap.resize(handles[2], 2008)
+  expect heap.locked_pages() == 1
+}
