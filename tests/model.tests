@@ -211,7 +211,7 @@ fn Model.store(edit self, edit heap: SecretHeap, bytes: [u8], guest: Guest) {
   })
 
   expect source == if is_granted { List.filled(bytes.size, u8(0)) } else { copy bytes }
-  expect is_granted or best_gaps.is_empty()
+  expect is_granted or (best_gaps.is_empty() and best_runs.is_empty())
   handle = handles.first() else return
   start = address_of(heap, handle)
   @check_place(heap, handle, bytes.size, best_gaps, best_runs)
@@ -242,7 +242,7 @@ fn Model.resize(edit self, edit heap: SecretHeap, at: Size, size: Size) {
     @live[at].bytes.truncate(size)
     @live[at].bytes.grow_to(size, 0)
   } else {
-    expect extra > 0 and best_gaps.is_empty()
+    expect extra > 0 and best_gaps.is_empty() and best_runs.is_empty()
   }
 }
 
