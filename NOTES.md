@@ -28,18 +28,20 @@
    value to move. So whenever I store a value, or one outgrows its place:
    - If it's up to a page long, it joins a page that only its group uses, if one has a gap for it.
    - It's put on a page with another group's values only if no gap for it is clear of them.
-   - Other values move only if there's no gap for it at all.
+   - Other values move only if there's no gap for it at all. They then slide within a run of pages
+     that has the room, and has the fewest pages that other groups use, and then the fewest pages.
 
    A gap for a value of up to a page lies within one page, which is locked or can be. Under a lock
-   limit that's lower than the allowance, a larger value may be put anywhere.
+   limit that's lower than the allowance, a larger value may pass over a gap, or take any.
 
 ## Other rules
 - A new value of up to a page goes in the first of these that has a gap for it: a page that only its
-  group uses, an empty page, a page that its group shares, and the roomiest other page. It crosses
-  into a second page only if values had to slide to make room.
+  group uses, an empty page, a page that its group shares, and the roomiest other page. It may
+  cross into another page only if none has a gap for it.
 - A larger value takes a run of empty pages if there is one, or else a gap on pages that no other
   group uses, or else any gap.
-- Values that slide to make room may end up on other groups' pages.
+- Of equally good runs to slide values in, the heap takes one that the group already uses, and then
+  the roomiest. If the run has several pages, values may end up on other groups' pages.
 - Groups that had to share a page aren't moved apart later, since a move would expose them.
 - The audit's times are in whole microseconds of the monotonic clock, so a quick access may add an
   opening and no time.

@@ -45,9 +45,9 @@ heap never moves a value just to separate groups. Rule 7 in NOTES.md says exactl
 
 A value takes its size rounded up to 8 bytes, and at least 8. A request fails with
 `:allowance_used_up` exactly when it needs more than `free_bytes()`, since the heap moves values to
-join scattered gaps. Under a lock limit that's lower than the allowance, it may also fail with
-`:lock_refused`. A freed value's handle gives `:already_freed`, and another heap's
-gives `:wrong_heap`.
+join scattered gaps. Under a lock limit that's lower than the allowance, it also fails with
+`:lock_refused` if no run of neighboring pages that can be locked has the room. A freed value's
+handle gives `:already_freed`, and another heap's gives `:wrong_heap`.
 
 The heap can't be copied or printed, and a closure can't keep the bytes that it's lent. The rest is
 up to you:
@@ -88,8 +88,8 @@ The proofs stop here:
 - Placement, and that a request is granted whenever it fits.
 - The audit's times, and how it gets from the pages' meters to each value's entry. For a value that
   moves, the model only checks limits on how many openings that request added.
-- That storing, resizing and freeing open no more pages than they need, and that a page is unlocked
-  as soon as it's empty.
+- That storing, resizing and freeing open only the pages where they write, move or wipe something,
+  and that a page is unlocked as soon as it's empty.
 - That a freed value's handle never comes to name a later value.
 - That the optimizer keeps each wipe, including that of `store`'s source.
 - That the simulated system faults, swaps and dumps as a real one would.
@@ -104,8 +104,8 @@ bench/main.stet stores and frees values of 4 to 64 bytes. These times are from o
 
 | Allowance | Read | Store and free, up to 90% full | 99% full | Within 128 bytes of full |
 |-|-|-|-|-|
-| 16 pages | 0.1 µs | 0.5 to 0.9 µs | 6 µs | 56 µs |
-| 2,048 pages | 0.1 to 0.5 µs | 0.7 to 2.3 µs | 9 µs | 14 ms |
+| 16 pages | 0.1 µs | 0.6 to 0.9 µs | 4 µs | 48 µs |
+| 2,048 pages | 0.1 to 0.5 µs | 0.6 to 2.1 µs | 10 µs | 8 ms |
 
 When the last few free bytes are far apart, joining them moves and briefly exposes all the values
 between them. So leave a little headroom.

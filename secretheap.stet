@@ -33,7 +33,7 @@ Handle is Equal
 
 pub type HeapError =
   | allowance_used_up
-  | lock_refused  // The allowance has room, but the system won't lock another page.
+  | lock_refused  // The allowance has room, but the system won't lock the pages that it's on.
   | already_freed
   | wrong_heap
 
@@ -132,7 +132,11 @@ pub fn SecretHeap.allocate(edit self, size: Size, group: Group, label: Str = "")
 
   needed = footprint(size)
   if needed > @free_bytes() { fail HeapError.allowance_used_up }
-  span = @find_place(needed, group) else @open_gap(@layout.where_to_slide(needed), needed)
+  span = @find_place(needed, group) else {
+    run = @layout.where_to_slide(needed, group, @vault.memory) else fail HeapError.lock_refused
+    @open_gap_in(run, needed)
+  }
+
   prove if (old self).is_tidy() { @is_tidy() and @has_contents_of(old self, except: none) }
   @add_value(span, size, group, label)
 }
@@ -269,7 +273,7 @@ fn SecretHeap.find_place(edit self, size: Size, group: Group, spare_page: Size? 
     and @vault.opened_only(old @vault, [], :closed)
   claim identical(@layout.occupancy, old @layout.occupancy)
 
-  can_lock = @vault.memory.locked_count < @vault.memory.lock_limit
+  can_lock = @vault.memory.spare_locks() > 0
   span = try @layout.choose(size, group, can_lock, spare_page)
   if @vault.guard(span) { span } else { none }
 }

@@ -2,8 +2,10 @@
 // that are used together and no others.
 
 import bitset { BitSet }
+import ./memory { Memory }
 import ./occupancy { Occupancy, grain }
 import ./ranking { Ranking }
+import ./runs { Tally, best_run }
 import ./span { Span, page_size }
 
 // Names values that are used together, as a booking's number might.
@@ -100,14 +102,26 @@ pub fn Layout.empty_page_in(self, span: Span) -> Size? {
   if page <= span.last_page() { page } else { none }
 }
 
-// A free address where a gap of this size is likely to take little sliding.
-pub fn Layout.where_to_slide(self, size: Size) -> Size {
-  empty = @empty_pages.first_from(0)
-  roomiest = @room.best(grain)
-  page = (if size > page_size { empty else roomiest } else { roomiest else empty })
-    else panic("the region has a free byte")
+// The pages in which values should slide to make room for one of this size, or none if the system
+// wouldn't lock any that have the room. A growing value has to have been removed from `old_place`.
+pub fn Layout.where_to_slide(
+  self,
+  size: Size,
+  group: Group,
+  memory: Memory,
+  old_place: Span? = none,
+) -> Span? {
+  var own_bytes = List.filled(memory.pages.size, 0)
+  if @shares.get(group) is some(shares) {
+    for share in shares { own_bytes[share.page] = share.bytes }
+  }
 
-  @occupancy.next_free(page * page_size, (page + 1) * page_size)
+  best_run(memory.pages.size, size, memory.spare_locks(), old_place, page => Tally {
+    free_bytes: @occupancy.free_in_page[page],
+    unlocked_pages: Int(not memory.pages[page].is_locked),
+    pages_with_strangers: Int(own_bytes[page] + @occupancy.free_in_page[page] < page_size),
+    pages_with_group: Int(own_bytes[page] > 0),
+  })
 }
 
 fn Layout.gap_with_group(edit self, size: Size, group: Group, must_be_alone: Bool) -> Span? {

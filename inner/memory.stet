@@ -39,11 +39,14 @@ pub fn Memory.new(page_count: Size) -> Memory {
 // Like setrlimit, this leaves pages locked that already are.
 pub fn Memory.set_lock_limit(edit self, limit: Size) { @lock_limit = limit }
 
+// How many more pages the system would lock.
+pub fn Memory.spare_locks(self) -> Size { max(@lock_limit - @locked_count, 0) }
+
 // Like mlock, this keeps the span's pages out of swap space. If that would pass the limit, it locks
 // none of them and returns false.
 pub fn Memory.lock(edit self, span: Span) -> Bool {
   needed = @pages[span.first_page()..span.last_page() + 1].count(page => not page.is_locked)
-  if needed > 0 and @locked_count + needed > @lock_limit { return false }
+  if needed > @spare_locks() { return false }
   for page in span.first_page()..span.last_page() + 1 { @pages[page].is_locked = true }
   @locked_count += needed
   true

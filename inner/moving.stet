@@ -44,28 +44,44 @@ fn SecretHeap.grow(edit self, id: Id<Value>, needed: Size) fails HeapError {
   // The new place may overlap the old one, so a value needn't fit twice.
   @layout.remove(span, group)
   place = @find_place(needed, group, spare_page: @layout.empty_page_in(span))
+  run = if place is none {
+    @layout.where_to_slide(needed, group, @vault.memory, span)
+  } else {
+    none
+  }
+
   @layout.add(span, group)
-  if place is some(target) {
-    @relocate(id, target)
-    @give_back_empty_pages(span)
+
+  // If the run has the value in it, only the growth needs a gap.
+  if run is some(pages) and pages.overlaps(span) {
+    gap = @open_gap(span.end, needed - span.size(), limit: pages.end)
+    @relocate(id, Span { start: gap.start - span.size(), end: gap.end })
     return
   }
 
-  gap = @open_gap(span.end, needed - span.size())
-  @relocate(id, Span { start: gap.start - span.size(), end: gap.end })
+  target = place else @open_gap_in(run else fail HeapError.lock_refused, needed)
+  @relocate(id, Span(target.start, needed))
+  @give_back_empty_pages(span)
+}
+
+// Makes a gap of `size` bytes in a run of pages that has that many free.
+fn SecretHeap.open_gap_in(edit self, run: Span, size: Size) -> Span fails HeapError {
+  occupancy = @layout.occupancy
+  at = occupancy.find_gap(size, run)?.start else occupancy.next_free(run.start, run.end)
+  @open_gap(at, size, limit: run.end)
 }
 
 // Slides the values around `at` aside until there's a gap of `size` bytes between those that were
-// before it and those that were after. The region has to have that many bytes free, and `at` can't
-// be inside a value. If this fails, nothing has moved.
-fn SecretHeap.open_gap(edit self, at: Size, size: Size) -> Span fails HeapError {
+// before it and those that were after. There have to be that many bytes free below `limit`, and
+// `at` can't be inside a value. If this fails, nothing has moved.
+fn SecretHeap.open_gap(edit self, at: Size, size: Size, limit: Size) -> Span fails HeapError {
   claim if (old self).is_metered() { @is_metered() }
   claim if (old self).is_tidy() { @is_tidy() and @has_contents_of(old self, except: none) }
   claim if fails { identical(self, old self) }
   claim @has_sizes_of(old self)
 
   // The window ends up full, so each of its pages is needed and none is left to give back.
-  window = @layout.occupancy.window_with_room(at, size)
+  window = @layout.occupancy.window_with_room(at, size, limit)
   if not @vault.guard(window) { fail HeapError.lock_refused }
 
   var start = window.start, end = window.end

@@ -136,11 +136,10 @@ pub fn Occupancy.find_gap(self, size: Size, area: Span) -> Span? {
 }
 
 // A span around `at` that has exactly `size` free bytes. It only reaches back from `at` if there
-// are too few after it.
-pub fn Occupancy.window_with_room(self, at: Size, size: Size) -> Span {
+// are too few between there and `limit`.
+pub fn Occupancy.window_with_room(self, at: Size, size: Size, limit: Size) -> Span {
   require 0 < size <= @free_bytes
 
-  limit = @region_size()
   var start = at, end = at, missing = size
   while missing > 0 {
     gap = @next_free(end, limit)

@@ -45,7 +45,8 @@ test "a window takes free bytes from ahead, and then from behind" {
   var occupancy = Occupancy(1)
   occupancy.mark_taken(Span.of_page(0))
   for start in [0, 80, 800, 1600] { occupancy.mark_free(Span(start, 16)) }
-  expect occupancy.window_with_room(400, 24) == Span { start: 400, end: 1608 }
-  expect occupancy.window_with_room(400, 40) == Span { start: 88, end: 1616 }
-  expect occupancy.window_with_room(page_size, 64) == Span.of_page(0)
+  expect occupancy.window_with_room(400, 24, page_size) == Span { start: 400, end: 1608 }
+  expect occupancy.window_with_room(400, 40, page_size) == Span { start: 88, end: 1616 }
+  expect occupancy.window_with_room(page_size, 64, page_size) == Span.of_page(0)
+  expect occupancy.window_with_room(400, 24, limit: 1000) == Span { start: 88, end: 816 }
 }

@@ -20,6 +20,16 @@ pub fn Span.size_in(self, page: Size) -> Size {
   min(@end, (page + 1) * page_size) - max(@start, page * page_size)
 }
 
+pub fn Span.overlaps(self, other: Span) -> Bool { @start < other.end and other.start < @end }
+
+// Widens the span until it has the whole of each page that `other` is on.
+pub fn Span.with_pages_of(self, other: Span) -> Span {
+  Span {
+    start: min(@start, other.first_page() * page_size),
+    end: max(@end, other.end.round_up(page_size)),
+  }
+}
+
 // Whether any of the span's bytes are on this page.
 pub spec fn Span.touches(self, page: Int) -> Bool {
   @start < (page + 1) * page_size and page * page_size < @end

@@ -225,3 +225,34 @@ test "a value grows within its page if no other can be locked" {
   heap.resize(handles[2], 2008)
   expect heap.locked_pages() == 1
 }
+
+test "a value takes a gap across two pages, if neither has the room, and moves nothing" {
+  var heap = SecretHeap(2)
+  handles = [8, page - 24, 16, 16, page - 16].map(size => heap.allocate(size, Group(1)))
+  for n in [0, 2, 3] { heap.free(handles[n]) }
+  code = heap.allocate(32, Group(1))
+  expect address_of(heap, code) == page - 16 and address_of(heap, handles[1]) == 8
+}
+
+test "a value moves to its group's other page, rather than push values onto a stranger's" {
+  var heap = SecretHeap(3)
+  _ = heap.allocate(page - 16, Group(1))
+  code = heap.allocate(16, Group(1))
+  stranger = heap.allocate(page - 8, Group(2))
+  later = [16, page - 32, 16].map(size => heap.allocate(size, Group(1)))
+  for n in [0, 2] { heap.free(later[n]) }
+  heap.resize(code, 24)
+  expect page_of(heap, code) == 2 and address_of(heap, stranger) == page
+}
+
+test "values slide on a page that the new one's group shares, or else on the roomiest" {
+  var heap = SecretHeap(4)
+  bookings = fill_four_pages(edit heap)
+  heap.free(bookings[1][0])
+  _ = heap.allocate(16, Group(9))
+  for n in [2, 4] { heap.free(bookings[1][n]) }
+  for n in [2, 4, 6] { heap.free(bookings[2][n]) }
+  group = each(8, 9)
+  code = heap.allocate(24, Group(group))
+  expect page_of(heap, code) == if group == 9 { 1 } else { 2 }
+}
