@@ -80,6 +80,9 @@ pub unique type SecretHeap {
     if (old self).is_tidy() { @is_tidy() }
   }
 
+  // No call turns this heap's handles into another's, or the reverse.
+  claim every pub method { @identity == old @identity }
+
 // The heap will lock at most `allowance_pages` pages, and each only while a value is on it.
 pub fn SecretHeap.new(allowance_pages: Size) -> SecretHeap uses Random {
   claim result.is_metered() and result.is_tidy()
