@@ -1,6 +1,12 @@
 # Notes
 
 ## Open questions about the spec
+- **Should dropping the heap free its values?** Taken as no, so they stay in the process's memory
+  unless the program says `must wipe memory`, as README.md tells it to. A Stet cleanup can't use
+  fields that change. The other way is `must finish`, which would make every caller close the heap
+  on every path, including each failure.
+- **Should a `store` that fails wipe its source?** Taken as no, so that the caller can free
+  something and try again. Until then the secret is in the caller's ordinary memory.
 - **Does room "permit" keeping groups apart if other values would have to move?** Taken as no, since
   a move exposes them. So with 3 pages and another group's value on the middle one, a value of 5,000
   bytes shares that page, although the first and last are empty.

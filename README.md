@@ -12,6 +12,8 @@ Add it with `stet add DIR guesthouse/secretheap`, where DIR is this folder, and 
 from another's.
 
 ```stet
+must wipe memory
+
 import guesthouse/secretheap { Group, SecretHeap }
 
 fn main() {
@@ -52,7 +54,9 @@ handle gives `:already_freed`, and another heap's gives `:wrong_heap`.
 The heap can't be copied or printed, and a closure can't keep the bytes that it's lent. The rest is
 up to you:
 - What a closure copies out is ordinary memory. So are labels, groups and sizes.
-- Free each value before you drop the heap, since dropping it wipes nothing.
+- A `store` that fails leaves the secret in `source`, so that you can try again.
+- Dropping the heap wipes nothing by itself, and a failure can drop it before you free your values.
+  So put `must wipe memory` at the top of main's file, which zeroes all memory as it's freed.
 
 demo/main.stet is a longer example. Your tests can inspect the raw region with the helpers in
 secretheap.fakes.

@@ -1,5 +1,7 @@
 // A guesthouse holds three secrets in two locked pages, and then audits them.
 
+must wipe memory  // A failure could drop the heap with values still in it.
+
 import secretheap { Group, Handle, SecretHeap, page_size }
 import tasks
 

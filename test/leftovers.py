@@ -11,6 +11,7 @@ import tempfile
 
 # `fill` works the secret out as it runs, so that the program's own code doesn't contain it.
 PROGRAM = """
+TOP
 import secretheap { Group, SecretHeap }
 import tasks
 
@@ -64,11 +65,11 @@ def has_secret(pid):
     return False
 
 
-def leaves_secret(steps):
+def leaves_secret(steps, top=""):
     with tempfile.TemporaryDirectory(dir="tmp") as folder:
         source, program = f"{folder}/leftovers.stet", f"{folder}/leftovers"
         with open(source, "w") as file:
-            file.write(PROGRAM.replace("STEPS", steps))
+            file.write(PROGRAM.replace("TOP", top).replace("STEPS", steps))
         subprocess.run(["stet", "build", source, "-o", program], check=True)
         with subprocess.Popen([program], stdout=subprocess.PIPE) as process:
             try:
@@ -85,4 +86,6 @@ if not os.path.exists("/proc/self/mem"):
 
 os.makedirs("tmp", exist_ok=True)
 wrong = [name for name, steps, expected in CASES if leaves_secret(steps) != expected]
+if leaves_secret(WRITE, top="must wipe memory"):
+    wrong.append("a heap that was dropped under `must wipe memory`")
 sys.exit(f"Wrong about whether the secret is in memory: {', '.join(wrong)}" if wrong else 0)
