@@ -56,7 +56,7 @@ up to you:
 - What a closure copies out is ordinary memory. So are labels, groups and sizes.
 - A `store` that fails leaves the secret in `source`, so that you can try again.
 - Dropping the heap wipes nothing by itself, and a failure can drop it before you free your values.
-  So put `must wipe memory` at the top of main's file, which zeroes all memory as it's freed.
+  So put `must wipe memory` at the top of main's file, which zeroes memory as it's freed.
 
 demo/main.stet is a longer example. Your tests can inspect the raw region with the helpers in
 secretheap.fakes.
@@ -81,8 +81,9 @@ secretheap.fakes.
 
 The proofs stop here:
 - They cover calls that return or fail, and say nothing of one that panics. That a new place
-  overlaps no other value, and that a secret is only written to locked pages, is checked on every
-  call, and the proofs rely on those checks. That the checks never panic is only tested.
+  overlaps no other value, that a secret is only written to locked pages, and that a wipe left only
+  zeros, is checked on every call, and the proofs rely on those checks. That the checks never panic
+  is only tested.
 - They cover the closures that this package passes. Those in proved.stet copy a value out, and
   overwrite one with any bytes and may then fail.
 - They take it that two heaps drew different random numbers, which have 63 bits.
@@ -108,8 +109,8 @@ bench/main.stet stores and frees values of 4 to 64 bytes. These times are from o
 
 | Allowance | Read | Store and free, up to 90% full | 99% full | Within 128 bytes of full |
 |-|-|-|-|-|
-| 16 pages | 0.1 µs | 0.6 to 0.9 µs | 4 µs | 48 µs |
-| 2,048 pages | 0.1 to 0.5 µs | 0.6 to 2.1 µs | 10 µs | 8 ms |
+| 16 pages | 0.1 µs | 0.5 to 1 µs | 4 µs | 44 µs |
+| 2,048 pages | 0.1 to 0.6 µs | 0.6 to 2.3 µs | 11 µs | 9 ms |
 
 When the last few free bytes are far apart, joining them moves and briefly exposes all the values
 between them. So leave a little headroom.
