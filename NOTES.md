@@ -1,30 +1,16 @@
 # Notes
 
 ## Open questions about the spec
-- **Should dropping the heap free its values?** Taken as no, so they stay in the process's memory
-  unless the program says `must wipe memory`, as README.md tells it to. A Stet cleanup can't use
-  fields that change. The other way is `must finish`, which would make every caller close the heap
-  on every path, including each failure.
-- **Should a `store` that fails wipe its source?** Taken as no, so that the caller can free
-  something and try again. Until then the secret is in the caller's ordinary memory.
-- **Does room "permit" keeping groups apart if other values would have to move?** Taken as no, since
-  a move exposes them. So with 3 pages and another group's value on the middle one, a value of 5,000
-  bytes shares that page, although the first and last are empty.
-- **Which comes first, keeping a group together or keeping it from others?** Taken as the second. A
-  group that had to share a page puts its next value on an empty one, and so is then on two pages.
-- **How does the heap know which values are used together?** The spec doesn't say. The caller gives
-  each value a group, such as a booking's number. The heap doesn't guess from accesses.
-- **Is a value exposed when a neighbor is accessed?** Taken as yes, since its page is readable then.
-  The audit gives that total, and beside it the part that was the value's own accesses.
-- **Has the allowance run out if the free bytes are only scattered?** Taken as no. The heap moves
-  values to join the gaps, although that exposes them briefly and may mix groups.
+- **If the deadline passes during a value's last use, was it used up or did it expire?** Taken as
+  used up, since the access began first. Either way it's wiped before that call ends.
 
 ## Rules that must always hold
 1. Once I free, shrink or move a value, none of its old bytes remain anywhere in the region. Every
    byte that isn't part of a live value is zero.
 2. My values never reach swap space or a crash dump. They're only ever on locked pages, and a page
    is unlocked only after it's wiped.
-3. When the allowance runs out, my request fails and changes nothing. It never gets ordinary memory.
+3. When the allowance runs out, my request fails and changes nothing, apart from wiping the values
+   that were due. It never gets ordinary memory.
 4. No page can be read outside a scoped access, even after one that failed. An access opens only
    its own values' pages, and a read can't write to them.
 5. I read back what I stored and nobody else's bytes, and a freed value's handle opens nothing. Nor
@@ -39,8 +25,28 @@
 
    A gap for a value of up to a page lies within one page, which is locked or can be. Under a lock
    limit that's lower than the allowance, a larger value may pass over a gap, or take any.
+8. My value is never lent by a call that begins at or after its deadline, nor more often than its
+   uses allow.
+9. Once a call that wipes has returned or failed, the region has no byte of any value that was due
+   when it began, or whose last use it took. Those are the calls that make, access, resize, renew or
+   free values, and the sweep.
+10. No value ends before its deadline, its last use or my freeing it. However it ends, it's as if I
+    had freed it, and no other value moves.
 
 ## Other rules
+- Callers needn't close the heap. Dropping it frees no value, so they stay in the process's memory
+  unless the program says `must wipe memory`.
+- A `store` that fails keeps its source, so that the caller can free something and try again.
+- The caller says which values are used together, by giving each a group. The heap doesn't guess
+  from accesses.
+- No value is moved just to keep groups apart, since a move exposes it. So with 3 pages and another
+  group's value on the middle one, a value of 5,000 bytes shares that page.
+- Keeping a group from others comes before keeping it together. A group that had to share a page
+  puts its next value on an empty one, and so is then on two pages.
+- The allowance hasn't run out if the free bytes are only scattered. The heap moves values to join
+  the gaps, although that exposes them briefly and may mix groups.
+- A value is exposed whenever a neighbor is accessed or wiped, since its page is readable then. The
+  audit gives that total, and beside it the part that was the value's own accesses.
 - A new value of up to a page goes in the first of these that has a gap for it: a page that only its
   group uses, an empty page, a page that its group shares, and the roomiest other page. It may
   cross into another page only if none has a gap for it.
@@ -54,3 +60,13 @@
 - A value that grows stays where it is if there's room after it on its last page. Otherwise it's
   placed like a new one, and a page that it had to itself counts as empty.
 - If a `write`'s closure fails, the edits that it had made are kept.
+- A lifetime or a number of uses of zero or less is refused before any other error, even a bad
+  handle's. That call still wipes what's due.
+- A call reads the time for its deadlines once, as it begins. So a `store` succeeds however short
+  its lifetime is, and a value that comes due during a call waits for the next.
+- Writing, resizing and moving keep a value's deadline. Nothing adds uses, not even a renewal.
+- Values that end in one call are wiped one at a time, each in an opening that its remaining
+  neighbors count. Due ones go by deadline, and then in the order that those were set. Used-up ones
+  go in the order that they were named, and a group's or the whole heap's by address.
+- Finding what's due, and freeing a group, don't go through the other values. A renewal replaces the
+  old deadline, and takes no more memory.
