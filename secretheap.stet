@@ -4,7 +4,7 @@
 
 pub module
 
-part inner/auditing, inner/moving, inner/rules
+part inner/auditing, inner/ending, inner/moving, inner/rules
 
 import clock { random_id }
 import idmap { Id, IdMap }
@@ -225,13 +225,8 @@ pub fn SecretHeap.free(edit self, handle: Handle) fails HeapError uses Clock {
   claim not @has(handle)
   claim if (old self).is_tidy() { @has_contents_of(old self, except: handle.id) }
 
-  span = @value(handle).span
-  @wipe(span)
-  @freed.push(@audit_entry(handle.id, is_freed: true))
-  @move_out(handle.id)
-  _ = @values.remove(handle.id)
-  prove if (old self).is_tidy() { @is_tidy() and @has_contents_of(old self, except: handle.id) }
-  @give_back_empty_pages(span)
+  _ = @value(handle)
+  @end_value(handle.id)
 }
 
 pub fn SecretHeap.size_of(self, handle: Handle) -> Size fails HeapError {

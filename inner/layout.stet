@@ -11,8 +11,14 @@ import ./span { Span, page_size }
 // Names values that are used together, as a booking's number might.
 pub type Group = distinct Int
 
-// How much of one page a group's values take.
-type Share { page: Size, bytes: Size }
+// How much of one page a group's values take. `starts` has a bit for each of the page's grains,
+// which is set if one of those values starts there.
+type Share { page: Size, bytes: Size = 0, starts: [u64; 8] = [0; 8] }
+
+fn Share.flip_start(edit self, address: Size) {
+  bit = address % page_size / grain
+  @starts[bit / 64] ^= u64(1) << (bit % 64)
+}
 
 pub type Layout {
   pub readonly occupancy: Occupancy,
@@ -44,7 +50,8 @@ pub fn Layout.add(edit self, span: Span, group: Group) {
     @room.set(page, if was_empty { free } else { min(free, @room.score(page)) })
 
     at = shares.partition_point(share => share.page < page)
-    if shares.get(at)?.page != page { shares.insert(at, Share { page, bytes: 0 }) }
+    if shares.get(at)?.page != page { shares.insert(at, Share { page }) }
+    if page == span.first_page() { shares[at].flip_start(span.start) }
     shares[at].bytes += span.size_in(page)
   }
 }
@@ -60,11 +67,20 @@ pub fn Layout.remove(edit self, span: Span, group: Group) {
     @room.set(page, if is_empty { 0 } else { @occupancy.free_in_page[page] })
 
     at = shares.partition_point(share => share.page < page)
+    if page == span.first_page() { shares[at].flip_start(span.start) }
     shares[at].bytes -= span.size_in(page)
     if shares[at].bytes == 0 { _ = shares.remove(at) }
   }
 
   if shares.is_empty() { _ = @shares.swap_remove(group) }
+}
+
+// The address of each of a group's values, in order.
+pub fn Layout.starts_of(self, group: Group) -> List<Size> {
+  shares = @shares.get(group) else return []
+  shares.flat_map(share => {
+    BitSet.of_words(copy share.starts[..]).list().map(bit => share.page * page_size + bit * grain)
+  })
 }
 
 // The best free span for a value, or none if others have to move first. `can_lock` says whether the

@@ -19,6 +19,8 @@ type Step =
   | store(Length, Guest)
   | resize(u8, Length)
   | free(u8)
+  | free_group(Guest)
+  | free_all
   | overwrite(u8)
   | read(u8)
   | read_together(u8, u8)
@@ -129,6 +131,31 @@ fn Model.follow_moves(edit self, heap: SecretHeap, written: [Pages]) {
   }
 }
 
+fn Model.used_pages(self) -> List<Bool> {
+  List.filled_by(page_count, n => @live.any(value => value.is_on([(n, n)])))
+}
+
+// A page is wiped as it's unlocked.
+fn Model.unlock_emptied(edit self, was_used: [Bool]) {
+  for n, is_used in @used_pages() {
+    if was_used[n] and not is_used { @open([(n, n)]) }
+  }
+}
+
+fn Model.end(edit self, handle: Handle) {
+  at = @live.find_where(value => value.handle == handle) else panic("it has ended already")
+  was_used = @used_pages()
+  @open([@live[at].pages()])
+  @freed.push(@live.remove(at))
+  @unlock_emptied(was_used)
+}
+
+fn Model.free_where(edit self, is_chosen: fn(Stored) -> Bool) -> Size {
+  chosen = @live.filter(is_chosen).sorted_by(value => value.start)
+  for value in chosen { @end(value.handle) }
+  chosen.size
+}
+
 fn Model.room(self) -> Int {
   page_count * page - @live.sum(value => space_for(value.bytes.size))
 }
@@ -167,9 +194,12 @@ fn Model.take_step(edit self, edit heap: SecretHeap, step: Step, salt: Int) {
     }
     :free(choice) => if @pick(choice) is some(at) {
       heap.free(@live[at].handle)
-      @open([@live[at].pages()])
-      @freed.push(@live.remove(at))
+      @end(@live[at].handle)
     }
+    :free_group(guest) => {
+      expect heap.free_group(Group(Int(guest))) == @free_where(value => value.guest == guest)
+    }
+    :free_all => { expect heap.free_all() == @free_where(_ => true) }
     :overwrite(choice) => if @pick(choice) is some(at) {
       edit value = @live[at]
       value.bytes = secret_bytes(value.bytes.size, salt)
@@ -222,6 +252,7 @@ fn Model.store(edit self, edit heap: SecretHeap, bytes: [u8], guest: Guest) {
 
 fn Model.resize(edit self, edit heap: SecretHeap, at: Size, size: Size) {
   handle = @live[at].handle
+  was_used = @used_pages()
   extra = space_for(size) - space_for(@live[at].bytes.size)
   around = surroundings(heap, @live.filter(it => it.handle != handle), @live[at].guest, @lock_limit)
   best_gaps: List<Area> = if around.can_stay(@live[at].area(), space_for(size)) {
@@ -241,6 +272,7 @@ fn Model.resize(edit self, edit heap: SecretHeap, at: Size, size: Size) {
 
     @live[at].bytes.truncate(size)
     @live[at].bytes.grow_to(size, 0)
+    @unlock_emptied(was_used)
   } else {
     expect extra > 0 and best_gaps.is_empty() and best_runs.is_empty()
   }
@@ -290,6 +322,7 @@ fn Model.inspect(self, heap: SecretHeap) {
   var next_free = 0
   for value in @live.sorted_by(value => address_of(heap, value.handle)) {
     start = address_of(heap, value.handle)
+    expect start == value.start
     expect start >= next_free and heap.size_of(value.handle) == value.bytes.size
     next_free = start + space_for(value.bytes.size)
     region[start..start + value.bytes.size].copy_from(value.bytes)
@@ -321,14 +354,7 @@ fn Model.check_audit(self, heap: SecretHeap) {
 fn run(steps: [Step]) {
   var heap = SecretHeap(page_count), model = Model {}
   for number, step in steps {
-    locked = List.filled_by(page_count, n => n).filter(n => is_page_locked(heap, n))
     model.take_step(edit heap, step, number)
-
-    // A page is wiped as it's unlocked.
-    for n in locked {
-      if not is_page_locked(heap, n) { model.open([(n, n)]) }
-    }
-
     model.inspect(heap)
   }
 
@@ -364,4 +390,18 @@ fn random_step(edit rng: random.Rng) -> Step {
 test "the heap agrees with a plain list over a long, crowded run" {
   var rng = random.new(each(1..=8))
   run(List.filled_by(400, _ => random_step(edit rng)))
+}
+
+// Mixes in the other ways for values to end, which would keep the run above from getting crowded.
+fn random_ending_step(edit rng: random.Rng) -> Step {
+  match rng.below(100) {
+    0..=2 => :free_group(Guest.all[rng.below(5)])
+    3 => :free_all
+    else => random_step(edit rng)
+  }
+}
+
+test "the heap agrees with a plain list over a long run in which values end in every way" {
+  var rng = random.new(each(1..=8))
+  run(List.filled_by(400, _ => random_ending_step(edit rng)))
 }
