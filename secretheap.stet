@@ -8,6 +8,7 @@ part inner/auditing, inner/ending, inner/moving, inner/rules
 
 import clock { random_id }
 import idmap { Id, IdMap }
+import ./inner/deadlines { Deadlines, Instant, current_instant }
 import ./inner/exposure { Meter, Meters }
 import ./inner/layout { Layout }
 import ./inner/memory { Access }
@@ -36,6 +37,7 @@ pub type HeapError =
   | lock_refused  // The allowance has room, but the system won't lock the pages that it's on.
   | already_freed
   | wrong_heap
+  | limit_not_positive
 
 HeapError is Shown {
   fn text(self) -> Text {
@@ -44,6 +46,7 @@ HeapError is Shown {
       :lock_refused => "the system refused to lock another page"
       :already_freed => "the value has been freed"
       :wrong_heap => "the handle came from another heap"
+      :limit_not_positive => "a lifetime or a number of uses has to be more than zero"
     }
   }
 }
@@ -66,6 +69,7 @@ pub unique type SecretHeap {
   values: IdMap<Value>,
   starting_at: List<Id<Value>>,  // For each grain, the value that most recently started there.
   meters: Meters,
+  deadlines: Deadlines<Value> = Deadlines(),
   freed: List<AuditEntry> = [],
   made_count: Int = 0,
 }
@@ -102,8 +106,14 @@ pub fn footprint(size: Size) -> Size { max(size, 1).round_up(grain) }
 
 // Moves a secret into the heap, and wipes `source`. If this fails, `source` is left as it was.
 // The label is for the audit. It's kept in ordinary memory, so put nothing secret in it.
-pub fn SecretHeap.store(edit self, edit source: [u8], group: Group, label: Str = "") -> Handle
-    fails HeapError uses Clock {
+// A value with a lifetime is due once that much time has passed since this call began.
+pub fn SecretHeap.store(
+  edit self,
+  edit source: [u8],
+  group: Group,
+  label: Str = "",
+  lifetime: Duration? = none,
+) -> Handle fails HeapError uses Clock {
   claim if fails {
     identical(@vault, old @vault)
       and @has_contents_of(old self, except: none)
@@ -116,15 +126,25 @@ pub fn SecretHeap.store(edit self, edit source: [u8], group: Group, label: Str =
 
   claim if succeeds and (old self).is_tidy() { @has_added(old self, result, old source) }
 
-  handle = @allocate(source.size, group, label)
-  @write(handle, (edit bytes) => bytes.copy_from(source))
+  // `write` would sweep again, and could find that a very short lifetime is already over.
+  handle = @allocate(source.size, group, label, lifetime)
+  span = @values.at(handle.id).span
+  @opening([span], [handle], (edit vault) => {
+    vault.write(span, (edit bytes) => bytes[..source.size].copy_from(source))
+  })
+
   wipe_bytes(edit source)
   handle
 }
 
 // Makes a value of `size` zeros, so that `write` can produce a secret in place.
-pub fn SecretHeap.allocate(edit self, size: Size, group: Group, label: Str = "") -> Handle
-    fails HeapError uses Clock {
+pub fn SecretHeap.allocate(
+  edit self,
+  size: Size,
+  group: Group,
+  label: Str = "",
+  lifetime: Duration? = none,
+) -> Handle fails HeapError uses Clock {
   claim if fails {
     identical(@vault, old @vault) and identical(@values, old @values)
   }
@@ -133,6 +153,7 @@ pub fn SecretHeap.allocate(edit self, size: Size, group: Group, label: Str = "")
     @has_added(old self, result, repeated_byte(0, size))
   }
 
+  deadline = @sweep_and_start(lifetime)
   needed = footprint(size)
   if needed > @free_bytes() { fail HeapError.allowance_used_up }
   span = @find_place(needed, group) else {
@@ -141,7 +162,9 @@ pub fn SecretHeap.allocate(edit self, size: Size, group: Group, label: Str = "")
   }
 
   prove if (old self).is_tidy() { @is_tidy() and @has_contents_of(old self, except: none) }
-  @add_value(span, size, group, label)
+  handle = @add_value(span, size, group, label)
+  if deadline is some(instant) { @deadlines.set(handle.id, instant) }
+  handle
 }
 
 // Lends the value to `look`. Its pages are readable until that returns or fails.
@@ -151,6 +174,7 @@ pub fn SecretHeap.read<R: Owned, E>(edit self, handle: Handle, look: fn([u8]) ->
   claim @accessed_only(old self, [handle], :readable)
   claim @has_contents_of(old self, except: none)
 
+  @sweep()
   Value { span, size, .. } = @value(handle)
   @opening([span], [handle], (edit vault) => vault.read(span, bytes => look(bytes[..size])))
 }
@@ -169,6 +193,7 @@ pub fn SecretHeap.read_together<R: Owned, E>(
   claim @accessed_only(old self, handles, :readable)
   claim @has_contents_of(old self, except: none)
 
+  @sweep()
   spans = handles.map(handle => @value(handle).span)
   sizes = handles.map(handle => @value(handle).size)
   @opening(spans, handles, (edit vault) => {
@@ -186,6 +211,7 @@ pub fn SecretHeap.write<R: Owned, E>(
   claim @accessed_only(old self, [handle], :writable)
   claim if (old self).is_tidy() { @has_contents_of(old self, except: handle.id) }
 
+  @sweep()
   Value { span, size, .. } = @value(handle)
   @opening([span], [handle], (edit vault) => {
     vault.write(span, (edit bytes) => change(edit bytes[..size]))
@@ -208,6 +234,7 @@ pub fn SecretHeap.resize(edit self, handle: Handle, size: Size) fails HeapError 
     succeeds and @is_blank(value.span.start + size, value.span.end)
   }
 
+  @sweep()
   Value { span, size: old_size, .. } = @value(handle)
   growth = footprint(size) - span.size()
   if growth > @free_bytes() { fail HeapError.allowance_used_up }
@@ -225,8 +252,9 @@ pub fn SecretHeap.free(edit self, handle: Handle) fails HeapError uses Clock {
   claim not @has(handle)
   claim if (old self).is_tidy() { @has_contents_of(old self, except: handle.id) }
 
+  @sweep()
   _ = @value(handle)
-  @end_value(handle.id)
+  @end_value(handle.id, :freed)
 }
 
 pub fn SecretHeap.size_of(self, handle: Handle) -> Size fails HeapError {

@@ -2,23 +2,30 @@
 
 part of secretheap
 
+pub type Ending =
+  | freed
+  | expired(Duration)  // How long after the value's deadline the call that wiped it began.
+
 pub data AuditEntry {
   handle: Handle,
   label: Text,
   group: Group,
-  is_freed: Bool,
+  is_freed: Bool,  // This is true however the value ended.
 
   // Whenever a page that the value was on was open, whether to access, move or wipe any value.
   exposed: Exposure,
 
   // The part of that which was this value's own accesses, including the one that stored it.
   accessed: Exposure,
+
+  // This is none until the value is wiped, even if it's overdue.
+  ending: Ending? = none,
 }
 
 // Reports on every value, oldest first. That includes freed ones, until `forget_freed` is called.
 pub fn SecretHeap.audit(self) -> List<AuditEntry> {
   var entries = copy @freed
-  for id in @values.ids() { entries.push(@audit_entry(id, is_freed: false)) }
+  for id in @values.ids() { entries.push(@audit_entry(id, ending: none)) }
   entries.sort_by_int(entry => entry.handle.serial)
   entries
 }
@@ -26,15 +33,16 @@ pub fn SecretHeap.audit(self) -> List<AuditEntry> {
 // Drops freed values from later audits. Until then, each keeps an entry in ordinary memory.
 pub fn SecretHeap.forget_freed(edit self) { @freed.clear() }
 
-fn SecretHeap.audit_entry(self, id: Id<Value>, is_freed: Bool) -> AuditEntry {
+fn SecretHeap.audit_entry(self, id: Id<Value>, ending: Ending?) -> AuditEntry {
   value = @values.at(id)
   AuditEntry {
     handle: Handle { heap: @identity, id, serial: value.serial },
     label: value.label,
     group: value.group,
-    is_freed,
+    is_freed: ending is not none,
     exposed: @meters.reading(value.span).plus(value.meter_offset),
     accessed: value.accessed.total,
+    ending,
   }
 }
 

@@ -2,28 +2,67 @@
 
 part of secretheap
 
+// Wipes the values that are due, and returns how many there were. Every call that makes, accesses,
+// resizes, renews or frees values begins with this, so only an idle program needs to call it.
+pub fn SecretHeap.sweep(edit self) -> ignorable Size uses Clock {
+  // Reading the clock would be a large part of a short call's time.
+  if @deadlines.first() is none { 0 } else { @expire(current_instant()) }
+}
+
+// How long until a sweep has something to wipe, or none if no value has a deadline.
+pub fn SecretHeap.time_to_next_deadline(self) -> Duration? uses Clock {
+  (deadline, _) = try @deadlines.first()
+  max(deadline - current_instant(), 0) * 1us
+}
+
 // Frees every value, as at shutdown, and returns how many there were. The heap stays usable.
 pub fn SecretHeap.free_all(edit self) -> Size uses Clock {
+  @sweep()
   @free_each(@values.ids().sorted_by(id => @values.at(id).span.start))
 }
 
 // Frees a group's values, as at checkout, and returns how many there were.
 pub fn SecretHeap.free_group(edit self, group: Group) -> Size uses Clock {
+  @sweep()
   @free_each(@layout.starts_of(group).map(start => @starting_at[start / grain]))
 }
 
+// Sweeps, and returns the deadline of a lifetime that starts at the same instant.
+fn SecretHeap.sweep_and_start(edit self, lifetime: Duration?) -> Instant? fails HeapError {
+  length = lifetime else {
+    @sweep()
+    return none
+  }
+
+  now = current_instant()
+  _ = @expire(now)
+  if length <= 0s { fail HeapError.limit_not_positive }
+  now + length.micros()
+}
+
+fn SecretHeap.expire(edit self, now: Instant) -> Size {
+  var count = 0
+  while @deadlines.first() is some((deadline, id)) and deadline <= now {
+    @end_value(id, :expired((now - deadline) * 1us))
+    count += 1
+  }
+
+  count
+}
+
 fn SecretHeap.free_each(edit self, ids: [Id<Value>]) -> Size {
-  for id in ids { @end_value(id) }
+  for id in ids { @end_value(id, :freed) }
   ids.size
 }
 
 // Wipes the value, and unlocks any page that's left empty.
-fn SecretHeap.end_value(edit self, id: Id<Value>) {
+fn SecretHeap.end_value(edit self, id: Id<Value>, ending: Ending) {
   span = @values.at(id).span
   @wipe(span)
-  @freed.push(@audit_entry(id, is_freed: true))
+  @freed.push(@audit_entry(id, ending))
   @move_out(id)
   _ = @values.remove(id)
+  @deadlines.remove(id)
   prove if (old self).is_tidy() { @is_tidy() and @has_contents_of(old self, except: id) }
   @give_back_empty_pages(span)
 }

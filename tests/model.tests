@@ -1,7 +1,7 @@
 // Runs the heap beside a plain list of byte strings, and inspects the whole region after each step.
 
 import random
-import secretheap { Exposure, Group, Handle, HeapError, SecretHeap }
+import secretheap { Ending, Exposure, Group, Handle, HeapError, SecretHeap }
 import secretheap { address_of, has_open_page, is_page_locked, page_openings, raw_region }
 import tasks
 import ./placement { Area, Neighbor, Surroundings, is_within }
@@ -14,9 +14,14 @@ type Length = short(u8) | medium(u8) | long(u8)
 
 type Guest = ann | bo | cy | di | ed
 
-// A step's u8 picks one of the live values.
+// With so few lifetimes, deadlines often tie.
+type Seconds = Int where -1 <= it <= 8
+
+data Limits { lifetime: Seconds? = none }
+
+// A step's first u8 picks one of the values that haven't been wiped.
 type Step =
-  | store(Length, Guest)
+  | store(Length, Guest, Limits)
   | resize(u8, Length)
   | free(u8)
   | free_group(Guest)
@@ -24,6 +29,8 @@ type Step =
   | overwrite(u8)
   | read(u8)
   | read_together(u8, u8)
+  | wait(u8)
+  | sweep
   | limit_locks(u8)
 
 data Stored {
@@ -33,6 +40,7 @@ data Stored {
   start: Int,
   exposed: Exposure = Exposure {},
   accessed: Exposure = Exposure {},
+  ending: Ending? = none,
 }
 
 // The first and last page of some bytes.
@@ -42,6 +50,8 @@ type Model {
   live: List<Stored> = [],
   freed: List<Stored> = [],
   lock_limit: Int = page_count,
+  now: Duration = 0s,
+  deadlines: List<(Handle, Duration)> = [],  // These are in the order that they were set.
 
   // How often each page should have been opened, and how often for writing.
   page_openings: List<(Int, Int)> = List.filled(page_count, (0, 0)),
@@ -99,6 +109,7 @@ fn Model.open(edit self, open: [Pages], time: Duration = 0s) {
 
 fn Model.access(edit self, positions: [Size], time: Duration) {
   @open(positions.map(at => @live[at].pages()), time)
+  @now += time
   for at in Set.of(positions) { add_opening(edit @live[at].accessed, time) }
 }
 
@@ -142,17 +153,27 @@ fn Model.unlock_emptied(edit self, was_used: [Bool]) {
   }
 }
 
-fn Model.end(edit self, handle: Handle) {
+fn Model.end(edit self, handle: Handle, ending: Ending) {
   at = @live.find_where(value => value.handle == handle) else panic("it has ended already")
   was_used = @used_pages()
   @open([@live[at].pages()])
-  @freed.push(@live.remove(at))
+  @freed.push(Stored { ..@live.remove(at), ending })
+  @deadlines.retain(((other, _)) => other != handle)
   @unlock_emptied(was_used)
 }
 
+fn Model.next_deadline(self) -> Duration? { @deadlines.map(it => max(it.1 - @now, 0s)).min() }
+
+fn Model.expire(edit self) -> Size {
+  due = @deadlines.filter(((_, deadline)) => deadline <= @now).sorted_by(it => it.1)
+  for (handle, deadline) in due { @end(handle, :expired(@now - deadline)) }
+  due.size
+}
+
 fn Model.free_where(edit self, is_chosen: fn(Stored) -> Bool) -> Size {
+  _ = @expire()
   chosen = @live.filter(is_chosen).sorted_by(value => value.start)
-  for value in chosen { @end(value.handle) }
+  for value in chosen { @end(value.handle, :freed) }
   chosen.size
 }
 
@@ -160,8 +181,8 @@ fn Model.room(self) -> Int {
   page_count * page - @live.sum(value => space_for(value.bytes.size))
 }
 
-fn Model.pick(self, choice: u8) -> Size? {
-  if @live.is_empty() { none } else { Int(choice) % @live.size }
+fn Model.pick(self, choice: u8) -> Handle? {
+  if @live.is_empty() { none } else { @live[Int(choice) % @live.size].handle }
 }
 
 // Makes a request that needs `extra` more bytes, and checks that it's granted exactly when they
@@ -172,12 +193,11 @@ fn Model.is_granted(
   extra: Int,
   request: fn(edit SecretHeap) fails HeapError,
 ) -> Bool {
-  region_before = copy raw_region(heap)
-  locked_before = heap.locked_pages()
+  locked_before = @used_pages().count(x => x)
   request(edit heap) catch refusal {
     expect refusal == if extra > @room() { HeapError.allowance_used_up } else { :lock_refused }
     expect extra > @room() or @lock_limit < page_count
-    expect raw_region(heap) == region_before[..]
+    expect raw_region(heap) == @region()[..]
     return false
   }
 
@@ -185,29 +205,57 @@ fn Model.is_granted(
   true
 }
 
+// Begins a call that names these values. Returns their positions, or none if one of them was due.
+fn Model.begin(edit self, handles: [Handle]) -> List<Size>? {
+  _ = @expire()
+  positions: List<Size> = handles.filter_map(handle => @live.find_where(it => it.handle == handle))
+  if positions.size == handles.size { positions } else { none }
+}
+
 fn Model.take_step(edit self, edit heap: SecretHeap, step: Step, salt: Int) {
   time = (salt + 1) * 1ms
   match step {
-    :store(length, guest) => @store(edit heap, secret_bytes(length.bytes(), salt), guest)
-    :resize(choice, length) => if @pick(choice) is some(at) {
-      @resize(edit heap, at, length.bytes())
+    :store(length, guest, limits) => {
+      @store(edit heap, secret_bytes(length.bytes(), salt), guest, limits)
     }
-    :free(choice) => if @pick(choice) is some(at) {
-      heap.free(@live[at].handle)
-      @end(@live[at].handle)
+    :resize(choice, length) => if @pick(choice) is some(handle) {
+      if @begin([handle]) is some([at]) {
+        @resize(edit heap, at, length.bytes())
+      } else {
+        expect heap.resize(handle, length.bytes()) fails HeapError.already_freed
+      }
+    }
+    :free(choice) => if @pick(choice) is some(handle) {
+      if @begin([handle]) is none {
+        expect heap.free(handle) fails HeapError.already_freed
+        return
+      }
+
+      heap.free(handle)
+      @end(handle, :freed)
     }
     :free_group(guest) => {
       expect heap.free_group(Group(Int(guest))) == @free_where(value => value.guest == guest)
     }
     :free_all => { expect heap.free_all() == @free_where(_ => true) }
-    :overwrite(choice) => if @pick(choice) is some(at) {
+    :overwrite(choice) => if @pick(choice) is some(handle) {
+      some([at]) = @begin([handle]) else {
+        expect heap.write(handle, (edit bytes) => bytes.fill(1)) fails HeapError.already_freed
+        return
+      }
+
       edit value = @live[at]
       value.bytes = secret_bytes(value.bytes.size, salt)
-      heap.write(value.handle, (edit bytes) => bytes.copy_from(value.bytes))
+      heap.write(handle, (edit bytes) => bytes.copy_from(value.bytes))
       @access([at], 0s)
     }
-    :read(choice) => if @pick(choice) is some(at) {
-      expect heap.read(@live[at].handle, bytes => {
+    :read(choice) => if @pick(choice) is some(handle) {
+      some([at]) = @begin([handle]) else {
+        expect heap.read(handle, _ => {}) fails HeapError.already_freed
+        return
+      }
+
+      expect heap.read(handle, bytes => {
         _ = tasks.sleep(time)
         bytes == @live[at].bytes[..]
       })
@@ -215,8 +263,13 @@ fn Model.take_step(edit self, edit heap: SecretHeap, step: Step, salt: Int) {
       @access([at], time)
     }
     :read_together(a, b) => {
-      positions = [a, b].filter_map(choice => @pick(choice))
-      seen = heap.read_together(positions.map(at => @live[at].handle), all => {
+      handles = [a, b].filter_map(choice => @pick(choice))
+      positions = @begin(handles) else {
+        expect heap.read_together(handles, _ => {}) fails HeapError.already_freed
+        return
+      }
+
+      seen = heap.read_together(handles, all => {
         _ = tasks.sleep(time)
         all.map(bytes => copy bytes)
       })
@@ -224,6 +277,12 @@ fn Model.take_step(edit self, edit heap: SecretHeap, step: Step, salt: Int) {
       expect seen == positions.map(at => @live[at].bytes)
       @access(positions, time)
     }
+    :wait(n) => {
+      pause = if n % 2 == 0 { @next_deadline() else 0s } else { Int(n) % 4 * 1s }
+      _ = tasks.sleep(pause)
+      @now += pause
+    }
+    :sweep => { expect heap.sweep() == @expire() }
     :limit_locks(n) => {
       @lock_limit = if n % 2 == 0 { page_count } else { Int(n) / 2 % page_count }
       heap.set_lock_limit(@lock_limit)
@@ -231,13 +290,22 @@ fn Model.take_step(edit self, edit heap: SecretHeap, step: Step, salt: Int) {
   }
 }
 
-fn Model.store(edit self, edit heap: SecretHeap, bytes: [u8], guest: Guest) {
-  around = surroundings(heap, @live, guest, @lock_limit)
+fn Model.store(edit self, edit heap: SecretHeap, bytes: [u8], guest: Guest, limits: Limits) {
+  _ = @expire()
+  var source = copy bytes, handles = List<Handle>()
+  group = Group(Int(guest))
+  lifetime = limits.lifetime.map(seconds => seconds * 1s)
+  if lifetime is some(length) and length <= 0s {
+    expect heap.store(edit source, group, "", lifetime) fails HeapError.limit_not_positive
+    expect source == copy bytes
+    return
+  }
+
+  around = @surroundings(@live, guest)
   best_gaps = around.best_gaps(space_for(bytes.size))
   best_runs = around.best_runs(space_for(bytes.size), old_place: none)
-  var source = copy bytes, handles = List<Handle>()
   is_granted = @is_granted(edit heap, space_for(bytes.size), (edit it) => {
-    handles.push(it.store(edit source, Group(Int(guest))))
+    handles.push(it.store(edit source, group, "", lifetime))
   })
 
   expect source == if is_granted { List.filled(bytes.size, u8(0)) } else { copy bytes }
@@ -247,6 +315,7 @@ fn Model.store(edit self, edit heap: SecretHeap, bytes: [u8], guest: Guest) {
   @check_place(heap, handle, bytes.size, best_gaps, best_runs)
   @follow_moves(heap, [pages_of(start, space_for(bytes.size))])
   @live.push(Stored { handle, bytes, guest, start })
+  if lifetime is some(length) { @deadlines.push((handle, @now + length)) }
   @access([@live.size - 1], 0s)
 }
 
@@ -254,7 +323,7 @@ fn Model.resize(edit self, edit heap: SecretHeap, at: Size, size: Size) {
   handle = @live[at].handle
   was_used = @used_pages()
   extra = space_for(size) - space_for(@live[at].bytes.size)
-  around = surroundings(heap, @live.filter(it => it.handle != handle), @live[at].guest, @lock_limit)
+  around = @surroundings(@live.filter(it => it.handle != handle), @live[at].guest)
   best_gaps: List<Area> = if around.can_stay(@live[at].area(), space_for(size)) {
     [(@live[at].start, @live[at].start + space_for(size))]
   } else {
@@ -278,11 +347,11 @@ fn Model.resize(edit self, edit heap: SecretHeap, at: Size, size: Size) {
   }
 }
 
-fn surroundings(heap: SecretHeap, others: [Stored], guest: Guest, lock_limit: Int) -> Surroundings {
+fn Model.surroundings(self, others: [Stored], guest: Guest) -> Surroundings {
   Surroundings {
     neighbors: others.map(it => Neighbor { area: it.area(), is_stranger: it.guest != guest }),
-    is_locked: List.filled_by(page_count, n => is_page_locked(heap, n)),
-    lock_limit,
+    is_locked: @used_pages(),
+    lock_limit: @lock_limit,
   }
 }
 
@@ -316,26 +385,34 @@ fn Model.check_place(
   expect best_runs.any(run => touched.all(area => is_within(area, run)))
 }
 
+fn Model.region(self) -> List<u8> {
+  var region = List.filled(page_count * page, u8(0))
+  for value in @live {
+    region[value.start..value.start + value.bytes.size].copy_from(value.bytes)
+  }
+
+  region
+}
+
 // The region holds each live value once and zeros elsewhere, and just the pages in use are locked.
 fn Model.inspect(self, heap: SecretHeap) {
-  var region = List.filled(page_count * page, u8(0)), is_used = List.filled(page_count, false)
+  is_used = @used_pages()
   var next_free = 0
   for value in @live.sorted_by(value => address_of(heap, value.handle)) {
     start = address_of(heap, value.handle)
     expect start == value.start
     expect start >= next_free and heap.size_of(value.handle) == value.bytes.size
     next_free = start + space_for(value.bytes.size)
-    region[start..start + value.bytes.size].copy_from(value.bytes)
-    is_used[start / page..(next_free - 1) / page + 1].fill(true)
   }
 
-  expect raw_region(heap) == region[..]
+  expect raw_region(heap) == @region()[..]
   expect List.filled_by(page_count, n => is_page_locked(heap, n)) == is_used
   expect heap.free_bytes() == @room() and not has_open_page(heap)
   expect page_openings(heap) == @page_openings and heap.locked_pages() == is_used.count(x => x)
 
   blank = List.filled(is_used.count(x => not x) * page, u8(0))
   expect heap.swap_image() == blank and heap.crash_dump() == blank
+  expect heap.time_to_next_deadline() == @next_deadline()
 }
 
 fn Model.check_audit(self, heap: SecretHeap) {
@@ -346,7 +423,7 @@ fn Model.check_audit(self, heap: SecretHeap) {
     for value in values {
       entry = reported.first_where(it => it.handle == value.handle) else panic("it's not audited")
       expect entry.exposed == value.exposed and entry.accessed == value.accessed
-      expect entry.group == Group(Int(value.guest))
+      expect entry.group == Group(Int(value.guest)) and entry.ending == value.ending
     }
   }
 }
@@ -376,7 +453,7 @@ fn random_step(edit rng: random.Rng) -> Step {
 
   choice = u8(rng.below(256))
   match rng.below(40) {
-    0..=13 => :store(length, Guest.all[rng.below(5)])
+    0..=13 => :store(length, Guest.all[rng.below(5)], Limits {})
     14..=20 => :resize(choice, length)
     21..=29 => :free(choice)
     30..=33 => :overwrite(choice)
@@ -394,10 +471,17 @@ test "the heap agrees with a plain list over a long, crowded run" {
 
 // Mixes in the other ways for values to end, which would keep the run above from getting crowded.
 fn random_ending_step(edit rng: random.Rng) -> Step {
+  limits = Limits { lifetime: if rng.below(3) == 0 { none } else { rng.below(10) - 1 } }
   match rng.below(100) {
     0..=2 => :free_group(Guest.all[rng.below(5)])
     3 => :free_all
-    else => random_step(edit rng)
+    4..=13 => :wait(u8(rng.below(4)))
+    14..=15 => :sweep
+    16..=25 => :store(:short(u8(rng.below(256))), Guest.all[rng.below(5)], limits)
+    else => match random_step(edit rng) {
+      :store(length, guest, _) => :store(length, guest, limits)
+      other => other
+    }
   }
 }
 

@@ -1,0 +1,35 @@
+import secretheap { Ending, Group, Handle, SecretHeap, raw_region }
+
+// It starts at 0 s. It moves when a test sets `time`, and by `tick` after each reading.
+pub shared type ManualClock { pub time: Duration = 0s, pub tick: Duration = 0s }
+
+pub ManualClock is Clock {
+  forward now, monotonic_micros
+
+  fn monotonic(edit self) -> MonotonicTime {
+    reading = MonotonicTime.distant_past() + 1000h + @time
+    @time += @tick
+    reading
+  }
+}
+
+pub fn keep(
+  edit heap: SecretHeap,
+  text: Str,
+  group: Int = 1,
+  lifetime: Duration? = none,
+) -> Handle {
+  var source = copy text.bytes
+  heap.store(edit source, Group(group), lifetime: lifetime)
+}
+
+pub fn holds(edit heap: SecretHeap, handle: Handle, text: Str) -> Bool {
+  heap.read(handle, bytes => bytes == text.bytes)
+}
+
+// All that's in the region, apart from zeros.
+pub fn contents(heap: SecretHeap) -> Text {
+  raw_region(heap).filter(byte => byte != 0).utf8_lossy()
+}
+
+pub fn endings(heap: SecretHeap) -> List<Ending?> { heap.audit().map(entry => entry.ending) }
