@@ -153,7 +153,8 @@ pub fn SecretHeap.allocate(
     @has_added(old self, result, repeated_byte(0, size))
   }
 
-  deadline = @sweep_and_start(lifetime)
+  var deadline: Instant? = none
+  if lifetime is some(length) { deadline = @sweep_and_start(length) } else { @sweep() }
   needed = footprint(size)
   if needed > @free_bytes() { fail HeapError.allowance_used_up }
   span = @find_place(needed, group) else {
@@ -240,6 +241,13 @@ pub fn SecretHeap.resize(edit self, handle: Handle, size: Size) fails HeapError 
   if growth > @free_bytes() { fail HeapError.allowance_used_up }
   if growth > 0 { @grow(handle.id, footprint(size)) }
   if size < old_size { @shrink(handle.id, size) } else { @values.at(handle.id).size = size }
+}
+
+// Gives the value a new lifetime, counted from now, in place of any that it had.
+pub fn SecretHeap.renew(edit self, handle: Handle, lifetime: Duration) fails HeapError uses Clock {
+  deadline = @sweep_and_start(lifetime)
+  _ = @value(handle)
+  @deadlines.set(handle.id, deadline)
 }
 
 // Wipes the value, and unlocks any page that's left empty.

@@ -28,16 +28,11 @@ pub fn SecretHeap.free_group(edit self, group: Group) -> Size uses Clock {
 }
 
 // Sweeps, and returns the deadline of a lifetime that starts at the same instant.
-fn SecretHeap.sweep_and_start(edit self, lifetime: Duration?) -> Instant? fails HeapError {
-  length = lifetime else {
-    @sweep()
-    return none
-  }
-
+fn SecretHeap.sweep_and_start(edit self, lifetime: Duration) -> Instant fails HeapError {
   now = current_instant()
   _ = @expire(now)
-  if length <= 0s { fail HeapError.limit_not_positive }
-  now + length.micros()
+  if lifetime <= 0s { fail HeapError.limit_not_positive }
+  now + lifetime.micros()
 }
 
 fn SecretHeap.expire(edit self, now: Instant) -> Size {

@@ -113,7 +113,7 @@ test "a call with another heap's handle still wipes what's due" {
   _ = keep(edit heap, "471108", lifetime: 1s)
   theirs = keep(edit other, "902210")
   Clock.time = 1s
-  match each(0..5) {
+  match each(0..6) {
     0 => {
       expect heap.read(theirs, _ => {}) fails HeapError.wrong_heap
     }
@@ -124,8 +124,47 @@ test "a call with another heap's handle still wipes what's due" {
       expect heap.write(theirs, (edit _) => {}) fails HeapError.wrong_heap
     }
     3 => { expect heap.resize(theirs, 0) fails HeapError.wrong_heap }
+    4 => { expect heap.renew(theirs, 1s) fails HeapError.wrong_heap }
     else => { expect heap.free(theirs) fails HeapError.wrong_heap }
   }
 
   expect contents(heap) == ""
+}
+
+test "renewing opens no page, and resizing keeps the new deadline" {
+  var heap = SecretHeap(2)
+  code = keep(edit heap, "471108", lifetime: 60s)
+  before = heap.audit()
+  Clock.time = 50s
+  heap.renew(code, 30s)
+  expect heap.audit() == before
+  heap.resize(code, 5000)
+  Clock.time = 79s
+  expect heap.sweep() == 0
+
+  Clock.time = 80s
+  expect heap.renew(code, 30s) fails HeapError.already_freed
+  expect heap.locked_pages() == 0 and heap.sweep() == 0
+}
+
+test "a renewal replaces a longer lifetime, a shorter one or none" {
+  var heap = SecretHeap(1)
+  lifetimes: List<Duration?> = [longest, 2s, none]
+  code = keep(edit heap, "471108", lifetime: lifetimes[each(0..3)])
+  Clock.time = 1s
+  heap.renew(code, 10s)
+  Clock.time = 11s - 1us
+  expect heap.sweep() == 0 and heap.time_to_next_deadline() == 1us
+  Clock.time = 11s
+  expect heap.sweep() == 1 and heap.time_to_next_deadline() is none
+}
+
+test "a renewal for zero or less is refused first, and only wipes what's due" {
+  var heap = SecretHeap(1), other = SecretHeap(1)
+  due = keep(edit heap, "471108", lifetime: 1s)
+  live = keep(edit heap, "hunter22", lifetime: 3s)
+  theirs = keep(edit other, "902210")
+  Clock.time = 1s
+  expect heap.renew([due, live, theirs][each(0..3)], each(0s, -1s)) fails :limit_not_positive
+  expect contents(heap) == "hunter22" and heap.time_to_next_deadline() == 2s
 }

@@ -23,6 +23,7 @@ data Limits { lifetime: Seconds? = none }
 type Step =
   | store(Length, Guest, Limits)
   | resize(u8, Length)
+  | renew(u8, Seconds)
   | free(u8)
   | free_group(Guest)
   | free_all
@@ -223,6 +224,18 @@ fn Model.take_step(edit self, edit heap: SecretHeap, step: Step, salt: Int) {
         @resize(edit heap, at, length.bytes())
       } else {
         expect heap.resize(handle, length.bytes()) fails HeapError.already_freed
+      }
+    }
+    :renew(choice, seconds) => if @pick(choice) is some(handle) {
+      is_live = @begin([handle]) is not none
+      if seconds <= 0 {
+        expect heap.renew(handle, seconds * 1s) fails HeapError.limit_not_positive
+      } else if not is_live {
+        expect heap.renew(handle, seconds * 1s) fails HeapError.already_freed
+      } else {
+        heap.renew(handle, seconds * 1s)
+        @deadlines.retain(((other, _)) => other != handle)
+        @deadlines.push((handle, @now + seconds * 1s))
       }
     }
     :free(choice) => if @pick(choice) is some(handle) {
@@ -478,6 +491,7 @@ fn random_ending_step(edit rng: random.Rng) -> Step {
     4..=13 => :wait(u8(rng.below(4)))
     14..=15 => :sweep
     16..=25 => :store(:short(u8(rng.below(256))), Guest.all[rng.below(5)], limits)
+    26..=33 => :renew(u8(rng.below(256)), rng.below(10) - 1)
     else => match random_step(edit rng) {
       :store(length, guest, _) => :store(length, guest, limits)
       other => other
