@@ -70,6 +70,7 @@ pub unique type SecretHeap {
   starting_at: List<Id<Value>>,  // For each grain, the value that most recently started there.
   meters: Meters,
   deadlines: Deadlines<Value> = Deadlines(),
+  uses_left: Map<Id<Value>, Int> = Map(),  // This only has the values whose uses are limited.
   freed: List<AuditEntry> = [],
   made_count: Int = 0,
 }
@@ -106,13 +107,14 @@ pub fn footprint(size: Size) -> Size { max(size, 1).round_up(grain) }
 
 // Moves a secret into the heap, and wipes `source`. If this fails, `source` is left as it was.
 // The label is for the audit. It's kept in ordinary memory, so put nothing secret in it.
-// A value with a lifetime is due once that much time has passed since this call began.
+// The value ends `lifetime` after this call began, or with the last of its `uses`, if it has those.
 pub fn SecretHeap.store(
   edit self,
   edit source: [u8],
   group: Group,
   label: Str = "",
   lifetime: Duration? = none,
+  uses: Int? = none,
 ) -> Handle fails HeapError uses Clock {
   claim if fails {
     identical(@vault, old @vault)
@@ -126,8 +128,9 @@ pub fn SecretHeap.store(
 
   claim if succeeds and (old self).is_tidy() { @has_added(old self, result, old source) }
 
-  // `write` would sweep again, and could find that a very short lifetime is already over.
-  handle = @allocate(source.size, group, label, lifetime)
+  handle = @allocate(source.size, group, label, lifetime, uses)
+
+  // `write` would take a use, and could find that a very short lifetime is already over.
   span = @values.at(handle.id).span
   @opening([span], [handle], (edit vault) => {
     vault.write(span, (edit bytes) => bytes[..source.size].copy_from(source))
@@ -144,6 +147,7 @@ pub fn SecretHeap.allocate(
   group: Group,
   label: Str = "",
   lifetime: Duration? = none,
+  uses: Int? = none,
 ) -> Handle fails HeapError uses Clock {
   claim if fails {
     identical(@vault, old @vault) and identical(@values, old @values)
@@ -155,6 +159,8 @@ pub fn SecretHeap.allocate(
 
   var deadline: Instant? = none
   if lifetime is some(length) { deadline = @sweep_and_start(length) } else { @sweep() }
+  if uses is some(count) and count <= 0 { fail HeapError.limit_not_positive }
+
   needed = footprint(size)
   if needed > @free_bytes() { fail HeapError.allowance_used_up }
   span = @find_place(needed, group) else {
@@ -165,6 +171,7 @@ pub fn SecretHeap.allocate(
   prove if (old self).is_tidy() { @is_tidy() and @has_contents_of(old self, except: none) }
   handle = @add_value(span, size, group, label)
   if deadline is some(instant) { @deadlines.set(handle.id, instant) }
+  if uses is some(count) { @uses_left[handle.id] = count }
   handle
 }
 
@@ -177,7 +184,7 @@ pub fn SecretHeap.read<R: Owned, E>(edit self, handle: Handle, look: fn([u8]) ->
 
   @sweep()
   Value { span, size, .. } = @value(handle)
-  @opening([span], [handle], (edit vault) => vault.read(span, bytes => look(bytes[..size])))
+  @lending([span], [handle], (edit vault) => vault.read(span, bytes => look(bytes[..size])))
 }
 
 // Lends several values at once, in the order of their handles, so that they can be compared or
@@ -197,7 +204,7 @@ pub fn SecretHeap.read_together<R: Owned, E>(
   @sweep()
   spans = handles.map(handle => @value(handle).span)
   sizes = handles.map(handle => @value(handle).size)
-  @opening(spans, handles, (edit vault) => {
+  @lending(spans, handles, (edit vault) => {
     vault.read_all(spans, views => look(List.filled_by(views.size, i => views[i][..sizes[i]])))
   })
 }
@@ -214,7 +221,7 @@ pub fn SecretHeap.write<R: Owned, E>(
 
   @sweep()
   Value { span, size, .. } = @value(handle)
-  @opening([span], [handle], (edit vault) => {
+  @lending([span], [handle], (edit vault) => {
     vault.write(span, (edit bytes) => change(edit bytes[..size]))
   })
 }
@@ -298,6 +305,22 @@ pub fn SecretHeap.set_lock_limit(edit self, pages: Size) { @vault.set_lock_limit
 fn SecretHeap.value(self, handle: Handle) -> read Value {
   if handle.heap != @identity { fail HeapError.wrong_heap }
   @values.get(handle.id) else fail HeapError.already_freed
+}
+
+// Every access goes through here. It takes a use from each value, even if `work` fails.
+fn SecretHeap.lending<R: Owned, E>(
+  edit self,
+  spans: [Span],
+  lent: [Handle],
+  work: fn(edit Vault) -> R fails E,
+) -> R fails E {
+  answer = @opening(spans, lent, work) catch failure {
+    @take_uses(lent)
+    fail failure
+  }
+
+  @take_uses(lent)
+  answer
 }
 
 // Returns a free span on pages that are ready for a secret, or none if values have to move first.

@@ -5,6 +5,7 @@ part of secretheap
 pub type Ending =
   | freed
   | expired(Duration)  // How long after the value's deadline the call that wiped it began.
+  | used_up
 
 pub data AuditEntry {
   handle: Handle,

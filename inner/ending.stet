@@ -45,6 +45,17 @@ fn SecretHeap.expire(edit self, now: Instant) -> Size {
   count
 }
 
+// Takes one use from each value, however often it's named, and ends those that have no more.
+fn SecretHeap.take_uses(edit self, lent: [Handle]) {
+  if @uses_left.is_empty() { return }
+  var taken = Set<Id<Value>>()
+  for Handle { id, .. } in lent {
+    left = @uses_left.get(id) else continue
+    if not taken.add(id) { continue }
+    if left > 1 { @uses_left[id] = left - 1 } else { @end_value(id, :used_up) }
+  }
+}
+
 fn SecretHeap.free_each(edit self, ids: [Id<Value>]) -> Size {
   for id in ids { @end_value(id, :freed) }
   ids.size
@@ -58,6 +69,7 @@ fn SecretHeap.end_value(edit self, id: Id<Value>, ending: Ending) {
   @move_out(id)
   _ = @values.remove(id)
   @deadlines.remove(id)
+  @uses_left.swap_remove(id)
   prove if (old self).is_tidy() { @is_tidy() and @has_contents_of(old self, except: id) }
   @give_back_empty_pages(span)
 }

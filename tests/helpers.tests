@@ -18,9 +18,10 @@ pub fn keep(
   text: Str,
   group: Int = 1,
   lifetime: Duration? = none,
+  uses: Int? = none,
 ) -> Handle {
   var source = copy text.bytes
-  heap.store(edit source, Group(group), lifetime: lifetime)
+  heap.store(edit source, Group(group), "", lifetime, uses)
 }
 
 pub fn holds(edit heap: SecretHeap, handle: Handle, text: Str) -> Bool {

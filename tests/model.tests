@@ -17,7 +17,8 @@ type Guest = ann | bo | cy | di | ed
 // With so few lifetimes, deadlines often tie.
 type Seconds = Int where -1 <= it <= 8
 
-data Limits { lifetime: Seconds? = none }
+type Uses = Int where -1 <= it <= 3
+data Limits { lifetime: Seconds? = none, uses: Uses? = none }
 
 // A step's first u8 picks one of the values that haven't been wiped.
 type Step =
@@ -39,6 +40,7 @@ data Stored {
   bytes: List<u8>,
   guest: Guest,
   start: Int,
+  uses_left: Int?,
   exposed: Exposure = Exposure {},
   accessed: Exposure = Exposure {},
   ending: Ending? = none,
@@ -112,6 +114,18 @@ fn Model.access(edit self, positions: [Size], time: Duration) {
   @open(positions.map(at => @live[at].pages()), time)
   @now += time
   for at in Set.of(positions) { add_opening(edit @live[at].accessed, time) }
+}
+
+// A read or a write, which takes a use, unlike the access that stores a value.
+fn Model.lend(edit self, positions: [Size], time: Duration) {
+  @access(positions, time)
+  var used_up = List<Handle>()
+  for at in Set.of(positions) {
+    @live[at].uses_left = @live[at].uses_left.map(count => count - 1)
+    if @live[at].uses_left == 0 { used_up.push(@live[at].handle) }
+  }
+
+  for handle in used_up { @end(handle, :used_up) }
 }
 
 // Each move is an opening of the old and new pages. That gives an exact count for the values that
@@ -260,7 +274,7 @@ fn Model.take_step(edit self, edit heap: SecretHeap, step: Step, salt: Int) {
       edit value = @live[at]
       value.bytes = secret_bytes(value.bytes.size, salt)
       heap.write(handle, (edit bytes) => bytes.copy_from(value.bytes))
-      @access([at], 0s)
+      @lend([at], 0s)
     }
     :read(choice) => if @pick(choice) is some(handle) {
       some([at]) = @begin([handle]) else {
@@ -273,7 +287,7 @@ fn Model.take_step(edit self, edit heap: SecretHeap, step: Step, salt: Int) {
         bytes == @live[at].bytes[..]
       })
 
-      @access([at], time)
+      @lend([at], time)
     }
     :read_together(a, b) => {
       handles = [a, b].filter_map(choice => @pick(choice))
@@ -288,7 +302,7 @@ fn Model.take_step(edit self, edit heap: SecretHeap, step: Step, salt: Int) {
       })
 
       expect seen == positions.map(at => @live[at].bytes)
-      @access(positions, time)
+      @lend(positions, time)
     }
     :wait(n) => {
       pause = if n % 2 == 0 { @next_deadline() else 0s } else { Int(n) % 4 * 1s }
@@ -308,8 +322,9 @@ fn Model.store(edit self, edit heap: SecretHeap, bytes: [u8], guest: Guest, limi
   var source = copy bytes, handles = List<Handle>()
   group = Group(Int(guest))
   lifetime = limits.lifetime.map(seconds => seconds * 1s)
-  if lifetime is some(length) and length <= 0s {
-    expect heap.store(edit source, group, "", lifetime) fails HeapError.limit_not_positive
+  uses: Int? = limits.uses
+  if (lifetime is some(length) and length <= 0s) or (uses is some(count) and count <= 0) {
+    expect heap.store(edit source, group, "", lifetime, uses) fails HeapError.limit_not_positive
     expect source == copy bytes
     return
   }
@@ -318,7 +333,7 @@ fn Model.store(edit self, edit heap: SecretHeap, bytes: [u8], guest: Guest, limi
   best_gaps = around.best_gaps(space_for(bytes.size))
   best_runs = around.best_runs(space_for(bytes.size), old_place: none)
   is_granted = @is_granted(edit heap, space_for(bytes.size), (edit it) => {
-    handles.push(it.store(edit source, group, "", lifetime))
+    handles.push(it.store(edit source, group, "", lifetime, uses))
   })
 
   expect source == if is_granted { List.filled(bytes.size, u8(0)) } else { copy bytes }
@@ -327,7 +342,7 @@ fn Model.store(edit self, edit heap: SecretHeap, bytes: [u8], guest: Guest, limi
   start = address_of(heap, handle)
   @check_place(heap, handle, bytes.size, best_gaps, best_runs)
   @follow_moves(heap, [pages_of(start, space_for(bytes.size))])
-  @live.push(Stored { handle, bytes, guest, start })
+  @live.push(Stored { handle, bytes, guest, start, uses_left: uses })
   if lifetime is some(length) { @deadlines.push((handle, @now + length)) }
   @access([@live.size - 1], 0s)
 }
@@ -484,7 +499,11 @@ test "the heap agrees with a plain list over a long, crowded run" {
 
 // Mixes in the other ways for values to end, which would keep the run above from getting crowded.
 fn random_ending_step(edit rng: random.Rng) -> Step {
-  limits = Limits { lifetime: if rng.below(3) == 0 { none } else { rng.below(10) - 1 } }
+  limits = Limits {
+    lifetime: if rng.below(3) == 0 { none } else { rng.below(10) - 1 },
+    uses: if rng.below(2) == 0 { none } else { rng.below(5) - 1 },
+  }
+
   match rng.below(100) {
     0..=2 => :free_group(Guest.all[rng.below(5)])
     3 => :free_all
@@ -492,6 +511,7 @@ fn random_ending_step(edit rng: random.Rng) -> Step {
     14..=15 => :sweep
     16..=25 => :store(:short(u8(rng.below(256))), Guest.all[rng.below(5)], limits)
     26..=33 => :renew(u8(rng.below(256)), rng.below(10) - 1)
+    34..=43 => :read_together(u8(rng.below(256)), u8(rng.below(256)))
     else => match random_step(edit rng) {
       :store(length, guest, _) => :store(length, guest, limits)
       other => other
