@@ -37,6 +37,7 @@ ARRAY = "var typed = [u8(0); 2048]; fill(edit typed)"
 LIST = "var typed = List.filled(2048, u8(0)); fill(edit typed)"
 STORE = "code = heap.store(edit typed, Group(1))"
 WRITE = "code = heap.allocate(2048, Group(1)); heap.write(code, (edit bytes) => fill(edit bytes))"
+EXPIRE = "heap.renew(code, 1us); _ = tasks.sleep(2ms); heap.sweep()"
 NEIGHBOR = "_ = heap.allocate(8, Group(1))"
 
 # Each has a name, its steps, and whether the secret should be found. The first shows that it can be.
@@ -49,6 +50,9 @@ CASES = [
     ("a value on a page still in use", f"{WRITE}; {NEIGHBOR}; heap.free(code)", False),
     ("a value that shrank", f"{WRITE}; heap.resize(code, 8)", False),
     ("a value that moved", f"{WRITE}; {NEIGHBOR}; heap.resize(code, 3000); heap.free(code)", False),
+    ("a value that expired", f"{WRITE}; {NEIGHBOR}; {EXPIRE}", False),
+    ("a value that was used up", WRITE.replace("Group(1)", "Group(1), uses: 1"), False),
+    ("a group that was freed", f"{WRITE}; _ = heap.free_group(Group(1))", False),
 ]
 
 

@@ -1,0 +1,78 @@
+// Times limits and checkouts among 100,000 values. test/scale.sh runs it, and it exits with 1 if an
+// answer is wrong or a part takes two seconds.
+
+import secretheap { Group, Handle, SecretHeap }
+
+const value_count = 100_000
+
+data Wrong { what: Text }
+
+// The heap's clock only moves when it's told to, so that an hour takes no time.
+shared type ManualClock { time: Duration = 0s }
+
+ManualClock is Clock {
+  forward now, monotonic_micros
+
+  fn monotonic(self) -> MonotonicTime { MonotonicTime.distant_past() + @time }
+}
+
+fn check(is_right: Bool, what: Str) {
+  if not is_right { fail Wrong { what } }
+}
+
+// Each value has an hour to live, and they're four to a group.
+fn fill(edit heap: SecretHeap, uses: Int? = none) -> List<Handle> {
+  List.filled_by(value_count, n => {
+    var code = [u8(7); 8]
+    heap.store(edit code, Group(n / 4), lifetime: 1h, uses: uses)
+  })
+}
+
+fn read_check_out_and_expire(edit heap: SecretHeap) {
+  var clock = ManualClock {}
+  with Clock = edit clock {
+    for handle in fill(edit heap) { check(heap.read(handle, code => code[7]) == 7, "a read") }
+    for group in 0..1000 { check(heap.free_group(Group(group * 25)) == 4, "a checkout") }
+  }
+
+  clock.time = 1h
+  with Clock = edit clock { check(heap.sweep() == 96_000, "the sweep") }
+}
+
+fn check_out_every_group(edit heap: SecretHeap) {
+  _ = fill(edit heap)
+  for group in 0..value_count / 4 { check(heap.free_group(Group(group)) == 4, "a checkout") }
+}
+
+fn renew_and_free_all(edit heap: SecretHeap) {
+  handles = fill(edit heap)
+  for round in 1..=5 {
+    for n, handle in handles {
+      heap.renew(handle, 1h + (n * round * 7919) % value_count * 1s)
+    }
+  }
+
+  check(heap.free_all() == value_count, "freeing everything")
+}
+
+fn use_up_together(edit heap: SecretHeap) {
+  handles = fill(edit heap, uses: 1)
+  check(heap.read_together(handles + handles, all => all.size) == 2 * value_count, "the read")
+}
+
+fn measure<E>(name: Str, work: fn(edit SecretHeap) fails E) fails E | Wrong {
+  start = Clock.monotonic()
+  var heap = SecretHeap(2048)
+  work(edit heap)
+  time = Clock.monotonic() - start
+  Console.print("{name}: {time}")
+  check(heap.locked_pages() == 0, "the locks")
+  check(time < 2s, "the time")
+}
+
+fn main() {
+  measure("read, check out and expire", (edit heap) => read_check_out_and_expire(edit heap))
+  measure("check out every group", (edit heap) => check_out_every_group(edit heap))
+  measure("renew five times and free all", (edit heap) => renew_and_free_all(edit heap))
+  measure("use up in one read", (edit heap) => use_up_together(edit heap))
+}
