@@ -4,7 +4,7 @@
 
 pub module
 
-part inner/auditing, inner/ending, inner/moving, inner/rules
+part inner/auditing, inner/ending, inner/lending, inner/moving, inner/rules
 
 import clock { random_id }
 import idmap { Id, IdMap }
@@ -13,7 +13,7 @@ import ./inner/exposure { Meter, Meters }
 import ./inner/layout { Layout }
 import ./inner/memory { Access }
 import ./inner/occupancy { grain }
-import ./inner/span { Span }
+import ./inner/span { Span, any_touches }
 import ./inner/span as addresses
 import ./inner/vault { Vault }
 import ./inner/wiping { wipe_bytes }
@@ -61,6 +61,8 @@ type Value {
   meter_offset: Exposure = Exposure {},  // The value's exposure, less its span's meter reading.
 } where size <= span.size() and span.size() % grain == 0
 
+type Uses = Int where it > 0
+
 // It's unique, so an assignment can't copy the secrets.
 pub unique type SecretHeap {
   identity: Int,  // Tells this heap's handles from another's, whose ids start at the same number.
@@ -70,11 +72,14 @@ pub unique type SecretHeap {
   starting_at: List<Id<Value>>,  // For each grain, the value that most recently started there.
   meters: Meters,
   deadlines: Deadlines<Value> = Deadlines(),
-  uses_left: Map<Id<Value>, Int> = Map(),  // This only has the values whose uses are limited.
+  uses_left: Map<Id<Value>, Uses> = Map(),  // This only has the values whose uses are limited.
+
+  // When the latest call began, if it had any deadline to compare or to set.
+  pub readonly began_at: ProofOnly<Instant> = proof_only(0),
   freed: List<AuditEntry> = [],
   made_count: Int = 0,
 }
-  // `new` starts both of these off, so they hold between calls. inner/rules.stet defines them.
+  // `new` starts these three off, so they hold between calls. inner/rules.stet defines them.
   // No page is opened without the audit's meters counting it.
   claim every pub method {
     if (old self).is_metered() { @is_metered() }
@@ -85,12 +90,17 @@ pub unique type SecretHeap {
     if (old self).is_tidy() { @is_tidy() }
   }
 
+  // A value's limits go when it does.
+  claim every pub method {
+    if (old self).has_no_stray_limits() { @has_no_stray_limits() }
+  }
+
   // No call turns this heap's handles into another's, or the reverse.
   claim every pub method { @identity == old @identity }
 
 // The heap will lock at most `allowance_pages` pages, and each only while a value is on it.
 pub fn SecretHeap.new(allowance_pages: Size) -> SecretHeap uses Random {
-  claim result.is_metered() and result.is_tidy()
+  claim result.is_metered() and result.is_tidy() and result.has_no_stray_limits()
 
   SecretHeap {
     identity: random_id(Int.max_value()),
@@ -116,26 +126,28 @@ pub fn SecretHeap.store(
   lifetime: Duration? = none,
   uses: Int? = none,
 ) -> Handle fails HeapError uses Clock {
-  claim if fails {
-    identical(@vault, old @vault)
-      and @has_contents_of(old self, except: none)
-      and source == old source
-  }
+  claim @was_timed(old self, lifetime)
+  claim (fails :limit_not_positive) == not are_positive(lifetime, uses)
+  claim if fails { @has_swept_values(old self) and source == old source }
+  claim if fails { @has_vault_of_sweep(old self) }
 
   claim if succeeds {
     every byte in source { byte == 0 }
   }
 
-  claim if succeeds and (old self).is_tidy() { @has_added(old self, result, old source) }
+  claim if succeeds and (old self).is_tidy() { @has_made(old self, result, old source) }
+  claim if succeeds and (old self).has_no_stray_limits() { @has_limits(result, lifetime, uses) }
 
   handle = @allocate(source.size, group, label, lifetime, uses)
+  prove @has(handle)
+  prove if (old self).is_tidy() {
+    @is_tidy() and @has_swept_others(old self, except: handle.id)
+  }
 
   // `write` would take a use, and could find that a very short lifetime is already over.
-  span = @values.at(handle.id).span
-  @opening([span], [handle], (edit vault) => {
-    vault.write(span, (edit bytes) => bytes[..source.size].copy_from(source))
-  })
-
+  @lend_to_edit(handle, (edit bytes) => bytes.copy_from(source))
+  prove if (old self).is_tidy() { @has_swept_others(old self, except: handle.id) }
+  prove if (old self).is_tidy() { @contents_of(handle) == source }
   wipe_bytes(edit source)
   handle
 }
@@ -149,18 +161,22 @@ pub fn SecretHeap.allocate(
   lifetime: Duration? = none,
   uses: Int? = none,
 ) -> Handle fails HeapError uses Clock {
-  claim if fails {
-    identical(@vault, old @vault) and identical(@values, old @values)
-  }
+  claim @was_timed(old self, lifetime)
+  claim (fails :limit_not_positive) == not are_positive(lifetime, uses)
+  claim if fails { @has_swept_values(old self) }
+  claim if fails { @has_vault_of_sweep(old self) }
+  claim if fails and not (old self).has_due(@began_at) { identical(@values, old @values) }
 
-  claim if succeeds and (old self).is_tidy() {
-    @has_added(old self, result, repeated_byte(0, size))
-  }
+  claim if succeeds { @has(result) }
+  claim if succeeds and (old self).is_tidy() { @has_made(old self, result, repeated_byte(0, size)) }
+
+  claim if succeeds and (old self).has_no_stray_limits() { @has_limits(result, lifetime, uses) }
 
   var deadline: Instant? = none
   if lifetime is some(length) { deadline = @sweep_and_start(length) } else { @sweep() }
   if uses is some(count) and count <= 0 { fail HeapError.limit_not_positive }
 
+  spec swept = self
   needed = footprint(size)
   if needed > @free_bytes() { fail HeapError.allowance_used_up }
   span = @find_place(needed, group) else {
@@ -168,7 +184,7 @@ pub fn SecretHeap.allocate(
     @open_gap_in(run, needed)
   }
 
-  prove if (old self).is_tidy() { @is_tidy() and @has_contents_of(old self, except: none) }
+  prove if (old self).is_tidy() { @is_tidy() and @has_contents_of(swept, except: none) }
   handle = @add_value(span, size, group, label)
   if deadline is some(instant) { @deadlines.set(handle.id, instant) }
   if uses is some(count) { @uses_left[handle.id] = count }
@@ -178,13 +194,12 @@ pub fn SecretHeap.allocate(
 // Lends the value to `look`. Its pages are readable until that returns or fails.
 pub fn SecretHeap.read<R: Owned, E>(edit self, handle: Handle, look: fn([u8]) -> R fails E) -> R
     fails E | HeapError uses Clock {
-  claim if not (old self).has(handle) { fails and identical(self, old self) }
-  claim @accessed_only(old self, [handle], :readable)
-  claim @has_contents_of(old self, except: none)
+  claim @was_timed(old self, none)
+  claim if not (old self).has_at(handle, @began_at) { fails and @has_only_swept(old self) }
+  claim (old self).has_to_wipe([handle], @began_at) or @accessed_only(old self, [handle], :readable)
+  claim @has_lent(old self, [handle], edited: none)
 
-  @sweep()
-  Value { span, size, .. } = @value(handle)
-  @lending([span], [handle], (edit vault) => vault.read(span, bytes => look(bytes[..size])))
+  @access([handle], (edit heap) => heap.lend(handle, look))
 }
 
 // Lends several values at once, in the order of their handles, so that they can be compared or
@@ -194,19 +209,15 @@ pub fn SecretHeap.read_together<R: Owned, E>(
   handles: [Handle],
   look: fn([[u8]]) -> R fails E,
 ) -> R fails E | HeapError uses Clock {
-  claim if any handle in handles { not (old self).has(handle) } {
-    fails and identical(self, old self)
+  claim @was_timed(old self, none)
+  claim if any handle in handles { not (old self).has_at(handle, @began_at) } {
+    fails and @has_only_swept(old self)
   }
 
-  claim @accessed_only(old self, handles, :readable)
-  claim @has_contents_of(old self, except: none)
+  claim (old self).has_to_wipe(handles, @began_at) or @accessed_only(old self, handles, :readable)
+  claim @has_lent(old self, handles, edited: none)
 
-  @sweep()
-  spans = handles.map(handle => @value(handle).span)
-  sizes = handles.map(handle => @value(handle).size)
-  @lending(spans, handles, (edit vault) => {
-    vault.read_all(spans, views => look(List.filled_by(views.size, i => views[i][..sizes[i]])))
-  })
+  @access(handles, (edit heap) => heap.lend_together(handles, look))
 }
 
 // Like `read`, but the value can be changed in place. If `change` fails, its edits are kept.
@@ -215,30 +226,30 @@ pub fn SecretHeap.write<R: Owned, E>(
   handle: Handle,
   change: fn(edit [u8]) -> R fails E,
 ) -> R fails E | HeapError uses Clock {
-  claim if not (old self).has(handle) { fails and identical(self, old self) }
-  claim @accessed_only(old self, [handle], :writable)
-  claim if (old self).is_tidy() { @has_contents_of(old self, except: handle.id) }
+  claim @was_timed(old self, none)
+  claim if not (old self).has_at(handle, @began_at) { fails and @has_only_swept(old self) }
+  claim (old self).has_to_wipe([handle], @began_at) or @accessed_only(old self, [handle], :writable)
+  claim @has_lent(old self, [handle], edited: handle.id)
 
-  @sweep()
-  Value { span, size, .. } = @value(handle)
-  @lending([span], [handle], (edit vault) => {
-    vault.write(span, (edit bytes) => change(edit bytes[..size]))
-  })
+  @access([handle], (edit heap) => heap.lend_to_edit(handle, change))
 }
 
 // Cuts the value short or pads it with zeros, and wipes whatever it leaves behind. The handle stays
 // the same. Only the growth has to fit in the allowance, and shrinking always succeeds.
 pub fn SecretHeap.resize(edit self, handle: Handle, size: Size) fails HeapError uses Clock {
-  claim if not (old self).has(handle) { fails and identical(self, old self) }
-  claim if fails {
-    identical(@vault, old @vault) and identical(@values, old @values)
-  }
+  claim @was_timed(old self, none)
+  claim if not (old self).has_at(handle, @began_at) { fails and @has_only_swept(old self) }
+  claim if fails { @has_swept_values(old self) }
+  claim if fails { @has_vault_of_sweep(old self) }
+  claim if fails and not (old self).has_due(@began_at) { identical(@values, old @values) }
 
   claim if succeeds and (old self).is_tidy() {
-    @was_resized(old self, handle.id, size) and @has_contents_of(old self, except: handle.id)
+    @was_resized(old self, handle.id, size)
+      and @keeps_limits(old self, handle.id)
+      and @has_swept_others(old self, except: handle.id)
   }
 
-  claim if (old self).value_of(handle) is some(value) and size < value.size {
+  claim if (old self).value_at(handle, @began_at) is some(value) and size < value.size {
     succeeds and @is_blank(value.span.start + size, value.span.end)
   }
 
@@ -252,6 +263,17 @@ pub fn SecretHeap.resize(edit self, handle: Handle, size: Size) fails HeapError 
 
 // Gives the value a new lifetime, counted from now, in place of any that it had.
 pub fn SecretHeap.renew(edit self, handle: Handle, lifetime: Duration) fails HeapError uses Clock {
+  claim @was_timed(old self, lifetime)
+  claim (fails :limit_not_positive) == (lifetime <= 0s)
+  claim succeeds == (lifetime > 0s and (old self).has_at(handle, @began_at))
+  claim if fails { @has_only_swept(old self) }
+  claim @has_vault_of_sweep(old self)
+  claim if succeeds {
+    @has_limits(handle, lifetime, (old @uses_left).get(handle.id))
+      and @stays_put(old self, handle.id)
+      and every id: Id<Value> { id == handle.id or @was_swept(old self, id) }
+  }
+
   deadline = @sweep_and_start(lifetime)
   _ = @value(handle)
   @deadlines.set(handle.id, deadline)
@@ -259,13 +281,14 @@ pub fn SecretHeap.renew(edit self, handle: Handle, lifetime: Duration) fails Hea
 
 // Wipes the value, and unlocks any page that's left empty.
 pub fn SecretHeap.free(edit self, handle: Handle) fails HeapError uses Clock {
-  claim if not (old self).has(handle) { fails and identical(self, old self) }
-  claim if (old self).value_of(handle) is some(value) {
+  claim @was_timed(old self, none)
+  claim if not (old self).has_at(handle, @began_at) { fails and @has_only_swept(old self) }
+  claim if (old self).value_at(handle, @began_at) is some(value) {
     succeeds and @is_blank(value.span.start, value.span.end)
   }
 
   claim not @has(handle)
-  claim if (old self).is_tidy() { @has_contents_of(old self, except: handle.id) }
+  claim every id: Id<Value> { id == handle.id or @was_swept(old self, id) }
 
   @sweep()
   _ = @value(handle)
@@ -300,27 +323,15 @@ pub fn SecretHeap.crash_dump(self) -> List<u8> {
 
 // Has the simulated system refuse to lock more than this many pages, as a real one does when other
 // code has used up the process's limit. Pages that are locked already stay locked.
-pub fn SecretHeap.set_lock_limit(edit self, pages: Size) { @vault.set_lock_limit(pages) }
+pub fn SecretHeap.set_lock_limit(edit self, pages: Size) {
+  claim every id: Id<Value> { @is_untouched(old self, id) }
+
+  @vault.set_lock_limit(pages)
+}
 
 fn SecretHeap.value(self, handle: Handle) -> read Value {
   if handle.heap != @identity { fail HeapError.wrong_heap }
   @values.get(handle.id) else fail HeapError.already_freed
-}
-
-// Every access goes through here. It takes a use from each value, even if `work` fails.
-fn SecretHeap.lending<R: Owned, E>(
-  edit self,
-  spans: [Span],
-  lent: [Handle],
-  work: fn(edit Vault) -> R fails E,
-) -> R fails E {
-  answer = @opening(spans, lent, work) catch failure {
-    @take_uses(lent)
-    fail failure
-  }
-
-  @take_uses(lent)
-  answer
 }
 
 // Returns a free span on pages that are ready for a secret, or none if values have to move first.

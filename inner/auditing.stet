@@ -32,7 +32,11 @@ pub fn SecretHeap.audit(self) -> List<AuditEntry> {
 }
 
 // Drops freed values from later audits. Until then, each keeps an entry in ordinary memory.
-pub fn SecretHeap.forget_freed(edit self) { @freed.clear() }
+pub fn SecretHeap.forget_freed(edit self) {
+  claim every id: Id<Value> { @is_untouched(old self, id) }
+
+  @freed.clear()
+}
 
 fn SecretHeap.audit_entry(self, id: Id<Value>, ending: Ending?) -> AuditEntry {
   value = @values.at(id)
@@ -67,6 +71,10 @@ fn SecretHeap.opening<R: Owned, E>(
 
 fn SecretHeap.record_opening(edit self, spans: [Span], lent: [Handle], time: Duration) {
   claim @has_places_of(old self, except: none)
+  claim @meters.page_count() == (old self).meters.page_count()
+  claim every page in 0..@meters.page_count() {
+    @meters.openings_of(page) == (old self).meters.openings_of(page) + Int(any_touches(spans, page))
+  }
 
   opening = @meters.record(spans, time)
   for handle in lent { @values.at(handle.id).accessed.add(opening) }

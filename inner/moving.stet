@@ -77,7 +77,7 @@ fn SecretHeap.open_gap_in(edit self, run: Span, size: Size) -> Span fails HeapEr
 fn SecretHeap.open_gap(edit self, at: Size, size: Size, limit: Size) -> Span fails HeapError {
   claim if (old self).is_metered() { @is_metered() }
   claim if (old self).is_tidy() { @is_tidy() and @has_contents_of(old self, except: none) }
-  claim if fails { identical(self, old self) }
+  claim if fails { fails :lock_refused and identical(self, old self) }
   claim @has_sizes_of(old self)
 
   // The window ends up full, so each of its pages is needed and none is left to give back.

@@ -12,7 +12,7 @@ spec fn SecretHeap.is_metered(self) -> Bool {
 }
 
 // Each value has a place of its own, and every byte that isn't part of a value is zero.
-spec fn SecretHeap.is_tidy(self) -> Bool {
+pub spec fn SecretHeap.is_tidy(self) -> Bool {
   @are_places_taken() and @are_places_apart() and @is_blank_outside_values()
 }
 
@@ -42,6 +42,10 @@ spec fn SecretHeap.are_places_taken(self) -> Bool {
         and every at in value.span.start..value.span.end { @layout.occupancy.is_taken(at) }
     }
   }
+}
+
+spec fn SecretHeap.has_no_stray_limits(self) -> Bool {
+  every id: Id<Value> { @values.has(id) or @is_gone(id) }
 }
 
 // What the calls promise.
@@ -75,6 +79,13 @@ spec fn SecretHeap.has_added(self, before: SecretHeap, handle: Handle, bytes: [u
   not before.values.has(handle.id)
     and @contents_of(handle) == bytes
     and @has_contents_of(before, except: handle.id)
+}
+
+// The same for a call that swept first.
+spec fn SecretHeap.has_made(self, before: SecretHeap, handle: Handle, bytes: [u8]) -> Bool {
+  (not before.values.has(handle.id) or before.is_due(handle.id, @began_at))
+    and @contents_of(handle) == bytes
+    and @has_swept_others(before, except: handle.id)
 }
 
 // Whether the value is what it was before, cut short or padded with zeros to this size.
@@ -112,7 +123,177 @@ spec fn SecretHeap.accessed_only(
   }
 }
 
+// What the calls promise about limits.
+
+// Whether `began_at` is this call's one reading of the time. With no deadline, it may have none.
+spec fn SecretHeap.was_timed(self, before: SecretHeap, lifetime: Duration?) -> Bool {
+  current_instant.calls.size <= 1
+    and ((any current_instant returned now { now == @began_at })
+      or (lifetime is none and every id: Id<Value> { before.deadlines.of(id) is none }))
+}
+
+spec fn are_positive(lifetime: Duration?, uses: Int?) -> Bool {
+  (if lifetime is some(length) { length > 0s }) and (if uses is some(count) { count > 0 })
+}
+
+// Whether the value has these limits, with its lifetime counted from the start of the call.
+spec fn SecretHeap.has_limits(self, handle: Handle, lifetime: Duration?, uses: Int?) -> Bool {
+  @uses_left.get(handle.id) == uses
+    and if lifetime is some(length) {
+      @deadlines.of(handle.id) == @began_at + length.micros()
+    } else {
+      @deadlines.of(handle.id) is none
+    }
+}
+
+spec fn SecretHeap.is_due(self, id: Id<Value>, now: Instant) -> Bool {
+  @deadlines.of(id) is some(deadline) and now >= deadline
+}
+
+spec fn SecretHeap.has_due(self, now: Instant) -> Bool {
+  any id: Id<Value> { @is_due(id, now) }
+}
+
+spec fn SecretHeap.has_last_use(self, handles: [Handle]) -> Bool {
+  any handle in handles { @uses_left.get(handle.id) == 1 }
+}
+
+spec fn SecretHeap.has_to_wipe(self, lent: [Handle], now: Instant) -> Bool {
+  @has_due(now) or @has_last_use(lent)
+}
+
+// The value that a call which begins now would find.
+spec fn SecretHeap.value_at(self, handle: Handle, now: Instant) -> read Value? {
+  if @is_due(handle.id, now) { none } else { @value_of(handle) }
+}
+
+pub spec fn SecretHeap.has_at(self, handle: Handle, now: Instant) -> Bool {
+  @value_at(handle, now) is not none
+}
+
+// The bytes that a call which begins now would find.
+pub spec fn SecretHeap.contents_at(self, handle: Handle, now: Instant) -> [u8]? {
+  if @is_due(handle.id, now) { none } else { @contents_of(handle) }
+}
+
+// How many more times a live value may be lent, or none if there's no limit.
+pub spec fn SecretHeap.uses_of(self, handle: Handle) -> Int? { @uses_left.get(handle.id) }
+
+// In a tidy heap, none of a value's bytes are left once it's gone.
+spec fn SecretHeap.is_gone(self, id: Id<Value>) -> Bool {
+  not @values.has(id) and @deadlines.of(id) is none and not @uses_left.has(id)
+}
+
+spec fn SecretHeap.keeps_limits(self, before: SecretHeap, id: Id<Value>) -> Bool {
+  @deadlines.of(id) == before.deadlines.of(id) and @uses_left.get(id) == before.uses_left.get(id)
+}
+
+// Whether the value has the place and the size that it had, and in a tidy heap, the same bytes.
+spec fn SecretHeap.stays_put(self, before: SecretHeap, id: Id<Value>) -> Bool {
+  @has_place_of(before, id) and if before.is_tidy() { @contents(id) == before.contents(id) }
+}
+
+spec fn SecretHeap.has_place_of(self, before: SecretHeap, id: Id<Value>) -> Bool {
+  @values.has(id) == before.values.has(id)
+    and if @values.get(id) is some(value) and before.values.get(id) is some(was) {
+      value.span == was.span and value.size == was.size and value.group == was.group
+    }
+}
+
+spec fn SecretHeap.is_untouched(self, before: SecretHeap, id: Id<Value>) -> Bool {
+  @stays_put(before, id) and @keeps_limits(before, id)
+}
+
+// Whether the value is gone if it was due as the call began, and untouched if it wasn't.
+spec fn SecretHeap.was_swept(self, before: SecretHeap, id: Id<Value>) -> Bool {
+  if before.is_due(id, @began_at) { @is_gone(id) } else { @is_untouched(before, id) }
+}
+
+spec fn SecretHeap.has_swept_values(self, before: SecretHeap) -> Bool {
+  every id: Id<Value> { @was_swept(before, id) }
+}
+
+// The same for all but one value, though the others may have moved to make room for it.
+spec fn SecretHeap.has_swept_others(self, before: SecretHeap, except: Id<Value>) -> Bool {
+  every id: Id<Value> {
+    id == except
+      or if before.is_due(id, @began_at) {
+        @is_gone(id)
+      } else {
+        @contents(id) == before.contents(id) and @keeps_limits(before, id)
+      }
+  }
+}
+
+// Whether the call only wiped what was due, and changed nothing at all if nothing was.
+spec fn SecretHeap.has_only_swept(self, before: SecretHeap) -> Bool {
+  @has_swept_values(before) and (before.has_due(@began_at) or @is_unchanged(before))
+}
+
+// Whether the call changed no byte or lock and opened no page, other than to wipe what was due.
+spec fn SecretHeap.has_vault_of_sweep(self, before: SecretHeap) -> Bool {
+  if before.has_due(@began_at) {
+    any SecretHeap.expire(swept) returned _ { identical(@vault, swept.vault) }
+  } else {
+    identical(@vault, before.vault)
+  }
+}
+
+spec fn SecretHeap.is_unchanged(self, before: SecretHeap) -> Bool {
+  identical(self, SecretHeap { ..before, began_at: @began_at })
+}
+
+// Whether an access swept, and then, unless it was refused, took one use from each of its values.
+spec fn SecretHeap.has_lent(
+  self,
+  before: SecretHeap,
+  handles: [Handle],
+  edited: Id<Value>?,
+) -> Bool {
+  is_granted = every handle in handles { before.has_at(handle, @began_at) }
+  every id: Id<Value> {
+    if not is_granted or not is_named(handles, id) {
+      @was_swept(before, id)
+    } else if before.uses_left.get(id) == 1 {
+      @is_gone(id)
+    } else {
+      @has_one_use_less(before, id)
+        and if id == edited { @has_place_of(before, id) } else { @stays_put(before, id) }
+    }
+  }
+}
+
+spec fn is_named(handles: [Handle], id: Id<Value>) -> Bool {
+  any handle in handles { handle.id == id }
+}
+
+spec fn SecretHeap.has_one_use_less(self, before: SecretHeap, id: Id<Value>) -> Bool {
+  @deadlines.of(id) == before.deadlines.of(id)
+    and if before.uses_left.get(id) is some(count) {
+      @uses_left.get(id) == count - 1
+    } else {
+      not @uses_left.has(id)
+    }
+}
+
 // What their helpers promise.
+
+// Whether each rule that holds between calls still does, if it did before.
+spec fn SecretHeap.stays_sound(self, before: SecretHeap) -> Bool {
+  (if before.is_metered() { @is_metered() })
+    and (if before.is_tidy() { @is_tidy() })
+    and (if before.has_no_stray_limits() { @has_no_stray_limits() })
+}
+
+spec fn SecretHeap.has_counted_use(self, before: SecretHeap, id: Id<Value>, is_used: Bool) -> Bool {
+  if not is_used {
+    @is_untouched(before, id)
+  } else if before.uses_left.get(id) == 1 {
+    @is_gone(id)
+  } else {
+    @has_one_use_less(before, id) and @stays_put(before, id)
+  }
+}
 
 // Whether the same values are at the same places as before, with the same sizes, apart from one.
 spec fn SecretHeap.has_places_of(self, before: SecretHeap, except: Id<Value>?) -> Bool {
@@ -121,7 +302,7 @@ spec fn SecretHeap.has_places_of(self, before: SecretHeap, except: Id<Value>?) -
       and if id != except
           and @values.get(id) is some(value)
           and before.values.get(id) is some(was) {
-            value.span == was.span and value.size == was.size
+            value.span == was.span and value.size == was.size and value.group == was.group
           }
   }
 }
