@@ -8,8 +8,8 @@ from its operating system.
 
 ## Using it
 Add it with `stet add DIR guesthouse/secretheap`, where DIR is this folder, and grant it
-`may use Clock, Random`. The clock times the audit, and a random number tells one heap's handles
-from another's.
+`may use Clock, Random`. The clock times the audit and lifetimes, and a random number tells one
+heap's handles from another's.
 
 ```stet
 must wipe memory
@@ -18,7 +18,7 @@ import guesthouse/secretheap { Group, SecretHeap }
 
 fn main() {
   var heap = SecretHeap(allowance_pages: 4), typed = copy "471108".bytes
-  code = heap.store(edit typed, Group(1042), "room 4's door code")  // This wipes `typed`.
+  code = heap.store(edit typed, Group(1042), "room 4's door code", lifetime: 60s)  // Wipes `typed`.
 
   is_digits = heap.read(code, bytes => bytes.all(byte => byte.is_digit()))
   Console.print("all digits: {is_digits}")
@@ -34,14 +34,18 @@ heap never moves a value just to separate groups. Rule 7 in NOTES.md says exactl
 
 | Call | What it does |
 |-|-|
-| `store(edit source, group, label)` | Moves a secret in, wipes `source` and returns a handle. The label is optional. |
-| `allocate(size, group, label)` | Makes a value of zeros, to be filled by `write`. |
+| `store(edit source, group, label, lifetime, uses)` | Moves a secret in, wipes `source` and returns a handle. The last three are optional. |
+| `allocate(size, group, label, lifetime, uses)` | Makes a value of zeros, to be filled by `write`. |
 | `read(handle, look)`, `write(handle, change)` | Lends the bytes to a closure, and then closes their pages. |
 | `read_together(handles, look)` | Lends several values at once, as for a comparison. |
 | `resize(handle, size)` | Cuts a value short or pads it with zeros. The handle stays the same. |
+| `renew(handle, lifetime)` | Gives a value a new lifetime, counted from now, without opening its pages. |
 | `free(handle)` | Wipes the value, and unlocks any page that's left empty. |
-| `audit()` | Says how often and how long each value was exposed, and how much of that was its own accesses. |
-| `forget_freed()` | Drops freed values from the audit. Call it after each report, or their entries pile up. |
+| `free_group(group)`, `free_all()` | Free a group's values, or all of them, and say how many, apart from those that were due. |
+| `sweep()` | Wipes the values that are due, and says how many. |
+| `time_to_next_deadline()` | Says when to sweep next. That's zero if a deadline has passed, and none if there's none. |
+| `audit()` | Says how often and how long each value was exposed, and how much of that was its own accesses, and how it ended. |
+| `forget_freed()` | Drops the values that have ended from the audit. Call it after each report, or their entries pile up. |
 | `size_of(handle)`, `free_bytes()`, `locked_pages()` | Report sizes, without opening a page. |
 | `swap_image()`, `crash_dump()`, `set_lock_limit(pages)` | Show what the simulated system would leak, and make it refuse locks. |
 
@@ -51,9 +55,24 @@ join scattered gaps. Under a lock limit that's lower than the allowance, it also
 `:lock_refused` if no run of neighboring pages that can be locked has the room. A freed value's
 handle gives `:already_freed`, and another heap's gives `:wrong_heap`.
 
+### Limits
+A value may have a `lifetime`, a number of `uses`, or both, and the first that's reached ends it.
+A limit of zero or less fails with `:limit_not_positive`, before any other error.
+- **A value is due at its deadline,** which is the start of the call plus the lifetime, on the
+  monotonic clock. Every call that makes, accesses, resizes, renews or frees values first wipes
+  those that are due, even if it then fails. Calls that only report still show an overdue value.
+- **Each `read` or `write` takes a use,** even if its closure fails, and `read_together` takes one
+  from each value, even if it's named twice. The value is wiped before the last of those calls ends.
+  `store` takes none, but the `write` that fills an allocated value does.
+
+However a value ends, it's as if freed. Its audit entry has `is_freed`, and an `ending` of `:freed`,
+`:used_up` or `:expired(late)`, where `late` is how long after the deadline the wiping call began.
+
+### What's up to you
 The heap can't be copied or printed, and a closure can't keep the bytes that it's lent. The rest is
 up to you:
 - What a closure copies out is ordinary memory. So are labels, groups and sizes.
+- Nothing runs in the background, so an idle program has to call `sweep` to wipe values on time.
 - A `store` that fails leaves the secret in `source`, so that you can try again.
 - Dropping the heap wipes nothing by itself, and a failure can drop it before you free your values.
   So put `must wipe memory` at the top of main's file, which zeroes memory as it's freed.
@@ -66,35 +85,49 @@ secretheap.fakes.
   of a live value is zero. That includes wherever a value was before it moved, shrank or was freed.
 - **No value picks up another's bytes.** A new value is zeros, or what was stored. A resized one is
   what it was, cut short or padded with zeros. Storing, accessing, resizing or freeing a value
-  leaves the others' bytes as they were, even if they have to move. `store` wipes its source.
-- **An access lends exactly the value's bytes,** and a write's edits are kept (proved.stet). Once
-  `free` returns, the value is gone. A call with its handle, or with one from another heap, fails
-  and changes nothing.
-- **An access opens only the pages of its values' places,** once each, and a read never makes one
-  writable. Every page is closed between calls, even after an access that failed.
+  leaves the bytes of the others that remain as they were, even if they have to move. `store` wipes
+  its source.
+- **An access lends exactly the value's bytes,** and a write's edits are kept unless that was the
+  last use (proved.stet). Once `free` returns, the value is gone, and after `free_all`, all are. A
+  call with a freed value's handle, or with one from another heap, fails and only wipes what's due.
+- **A value is never lent at or after its deadline, or more often than its uses allow.** It gets the
+  limits that it was given. Only a renewal changes its deadline, and only an access changes its
+  uses, by taking one. A limit is refused exactly when it's zero or less.
+- **What's due or used up is gone** once a call that wipes has returned or failed, and so none of
+  its bytes are left.
+- **No value ends early.** A call ends only those that were due as it began, whose last use it took,
+  or that it was told to free. Ending one moves no other.
+- **Lending a value opens only the pages of its place,** once each, and a read never makes one
+  writable. An access with nothing to wipe opens no others. Every page is closed between calls, even
+  after an access that failed.
 - **No opening goes uncounted.** For each page, the audit's meter has counted exactly as many
   openings as the memory system has.
 - **Swap space and crash dumps get only zeros** between calls, and a page is all zeros at the moment
   that it's unlocked.
 - **A refused `store`, `allocate` or `resize`** changes no value, no byte of the region and no lock,
-  and opens no page.
+  and opens no page, apart from wiping what's due. The same goes for any renewal, except that it
+  sets its value's deadline.
 
 The proofs stop here:
 - They cover calls that return or fail, and say nothing of one that panics. That a new place
-  overlaps no other value, that a secret is only written to locked pages, and that a wipe left only
-  zeros, is checked on every call, and the proofs rely on those checks. That the checks never panic
-  is only tested.
-- They cover the closures that this package passes. Those in proved.stet copy a value out, and
-  overwrite one with any bytes and may then fail.
+  overlaps no other value, that a secret is only written to locked pages, that a wipe left only
+  zeros, and that `free_group` found no other group's value, is checked on every call, and the
+  proofs rely on those checks. That the checks never panic is only tested.
+- They compare deadlines with the one time that a call reads for them. That it's read as the call
+  begins, and converted correctly, is only tested.
+- They cover the closures that this package passes. Those in proved.stet copy a value out,
+  overwrite one with any bytes, or count their own calls, and the last two may then fail.
 - They take it that two heaps drew different random numbers, which have 63 bits.
 - They're about the simulated region, and not the process's own memory.
 
 ## What's only tested
 - Placement, and that a request is granted whenever it fits.
+- That `free_group` finds all of the group's values, and the counts that it and `free_all` return.
+- `time_to_next_deadline`, and what the audit says of how a value ended and how late.
 - The audit's times, and how it gets from the pages' meters to each value's entry. For a value that
   moves, the model only checks limits on how many openings that request added.
-- That storing, resizing and freeing open only the pages where they write, move or wipe something,
-  and that a page is unlocked as soon as it's empty.
+- That storing, resizing and ending a value open only the pages where they write, move or wipe
+  something, and that a page is unlocked as soon as it's empty.
 - That a freed value's handle never comes to name a later value.
 - That the optimizer keeps each wipe, including that of `store`'s source.
 - That the simulated system faults, swaps and dumps as a real one would.
@@ -102,7 +135,8 @@ The proofs stop here:
 tests/model.tests runs the heap beside a plain list. After each step it compares every byte of the
 region, each page's lock and openings, and where the value went. test/misuse.sh checks that copying
 or printing the heap, or keeping lent bytes, doesn't compile. test/leftovers.py searches a built
-program's real memory for what should have been wiped. Run those two with `stet test --scripts`.
+program's real memory for what should have been wiped. test/scale.sh times limits and checkouts
+among 100,000 values. Run those three with `stet test --scripts`.
 
 ## Speed
 bench/main.stet stores and frees values of 4 to 64 bytes. These times are from one x86-64 machine.
@@ -114,3 +148,6 @@ bench/main.stet stores and frees values of 4 to 64 bytes. These times are from o
 
 When the last few free bytes are far apart, joining them moves and briefly exposes all the values
 between them. So leave a little headroom.
+
+Finding what's due, or a group's values, doesn't go through the others. bench/limits.stet stores
+100,000 values with lifetimes, reads each, frees 1,000 groups and sweeps up the rest in 0.07 s.
