@@ -1,8 +1,9 @@
 # Notes
 
 ## Open questions about the spec
-- **If the deadline passes during a value's last use, was it used up or did it expire?** Taken as
-  used up, since the access began first. Either way it's wiped before that call ends.
+- **What if only some of the secrets in a `store_together` fit?** The ticket doesn't say. Taken as
+  one request under rule 3: none is stored and every source is kept. The same goes if it's a lock
+  limit that leaves one of them no place.
 
 ## Rules that must always hold
 1. Once I free, shrink or move a value, none of its old bytes remain anywhere in the region. Every
@@ -32,11 +33,18 @@
    free values, and the sweep.
 10. No value ends before its deadline, its last use or my freeing it. However it ends, it's as if I
     had freed it, and no other value moves.
+11. When I store several secrets in one call, each handle reads back the secret that I gave at its
+    position, and once the call has succeeded, every source is all zeros.
+12. The values that one call stores with a lifetime all get the same deadline.
 
 ## Other rules
 - Callers needn't close the heap. Dropping it frees no value, so they stay in the process's memory
   unless the program says `must wipe memory`.
 - A `store` that fails keeps its source, so that the caller can free something and try again.
+- `store_together` places and writes its secrets one by one, so each counts as exposed while later
+  ones are written to its page. Under a lock limit it tries no other order, even if that would fit.
+- If its secrets need more than the free bytes in all, `store_together` says that the allowance is
+  used up, even if a lock would have been refused first.
 - The caller says which values are used together, by giving each a group. The heap doesn't guess
   from accesses.
 - No value is moved just to keep groups apart, since a move exposes it. So with 3 pages and another
@@ -64,6 +72,7 @@
   handle's. That call still wipes what's due.
 - A call reads the time for its deadlines once, as it begins. So a `store` succeeds however short
   its lifetime is, and a value that comes due during a call waits for the next.
+- A value whose deadline passes during its last use is used up, and not expired.
 - Writing, resizing and moving keep a value's deadline. Nothing adds uses, not even a renewal.
 - Values that end in one call are wiped one at a time, each in an opening that its remaining
   neighbors count. Due ones go by deadline, and then in the order that those were set. Used-up ones
