@@ -73,6 +73,9 @@ The heap can't be copied or printed, and a closure can't keep the bytes that it'
 up to you:
 - What a closure copies out is ordinary memory. So are labels, groups and sizes.
 - Nothing runs in the background, so an idle program has to call `sweep` to wipe values on time.
+- **A lifetime may not count time while the machine is suspended,** since the monotonic clock can
+  stop then. A code with a minute left at night may still have that minute in the morning. If that
+  matters, free your values before the machine sleeps, or as it wakes.
 - A `store` that fails leaves the secret in `source`, so that you can try again.
 - Dropping the heap wipes nothing by itself, and a failure can drop it before you free your values.
   So put `must wipe memory` at the top of main's file, which zeroes memory as it's freed.
