@@ -172,23 +172,8 @@ pub fn SecretHeap.allocate(
 
   claim if succeeds and (old self).has_no_stray_limits() { @has_limits(result, lifetime, uses) }
 
-  var deadline: Instant? = none
-  if lifetime is some(length) { deadline = @sweep_and_start(length) } else { @sweep() }
-  if uses is some(count) and count <= 0 { fail HeapError.limit_not_positive }
-
-  spec swept = self
-  needed = footprint(size)
-  if needed > @free_bytes() { fail HeapError.allowance_used_up }
-  span = @find_place(needed, group) else {
-    run = @layout.where_to_slide(needed, group, @vault.memory) else fail HeapError.lock_refused
-    @open_gap_in(run, needed)
-  }
-
-  prove if (old self).is_tidy() { @is_tidy() and @has_contents_of(swept, except: none) }
-  handle = @add_value(span, size, group, label)
-  if deadline is some(instant) { @deadlines.set(handle.id, instant) }
-  if uses is some(count) { @uses_left[handle.id] = count }
-  handle
+  deadline = @sweep_and_check_limits(lifetime, uses)
+  @make_value(size, group, label, deadline, uses)
 }
 
 // Lends the value to `look`. Its pages are readable until that returns or fails.
@@ -332,6 +317,29 @@ pub fn SecretHeap.set_lock_limit(edit self, pages: Size) {
 fn SecretHeap.value(self, handle: Handle) -> read Value {
   if handle.heap != @identity { fail HeapError.wrong_heap }
   @values.get(handle.id) else fail HeapError.already_freed
+}
+
+// Makes a value of zeros, with limits that have been checked. If this fails, nothing has changed.
+fn SecretHeap.make_value(
+  edit self,
+  size: Size,
+  group: Group,
+  label: Str,
+  deadline: Instant?,
+  uses: Int?,
+) -> Handle fails HeapError {
+  needed = footprint(size)
+  if needed > @free_bytes() { fail HeapError.allowance_used_up }
+  span = @find_place(needed, group) else {
+    run = @layout.where_to_slide(needed, group, @vault.memory) else fail HeapError.lock_refused
+    @open_gap_in(run, needed)
+  }
+
+  prove if (old self).is_tidy() { @is_tidy() and @has_contents_of(old self, except: none) }
+  handle = @add_value(span, size, group, label)
+  if deadline is some(instant) { @deadlines.set(handle.id, instant) }
+  if uses is some(count) { @uses_left[handle.id] = count }
+  handle
 }
 
 // Returns a free span on pages that are ready for a secret, or none if values have to move first.

@@ -44,6 +44,15 @@ pub fn SecretHeap.free_group(edit self, group: Group) -> Size uses Clock {
   @free_each(ids)
 }
 
+// Begins a call that makes values, and returns their deadline if they have a lifetime.
+fn SecretHeap.sweep_and_check_limits(edit self, lifetime: Duration?, uses: Int?) -> Instant?
+    fails HeapError {
+  var deadline: Instant? = none
+  if lifetime is some(length) { deadline = @sweep_and_start(length) } else { @sweep() }
+  if uses is some(count) and count <= 0 { fail HeapError.limit_not_positive }
+  deadline
+}
+
 // Sweeps, and returns the deadline of a lifetime that starts at the same instant.
 fn SecretHeap.sweep_and_start(edit self, lifetime: Duration) -> Instant fails HeapError {
   now = current_instant()
