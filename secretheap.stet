@@ -144,12 +144,34 @@ pub fn SecretHeap.store(
     @is_tidy() and @has_swept_others(old self, except: handle.id)
   }
 
-  // `write` would take a use, and could find that a very short lifetime is already over.
-  @lend_to_edit(handle, (edit bytes) => bytes.copy_from(source))
+  @fill_from(handle, edit source)
   prove if (old self).is_tidy() { @has_swept_others(old self, except: handle.id) }
-  prove if (old self).is_tidy() { @contents_of(handle) == source }
-  wipe_bytes(edit source)
   handle
+}
+
+// Stores each secret as `store` would, in order, and returns their handles. They all get the same
+// deadline, and each has the whole number of `uses`. A secret with no label gets the empty one.
+// If this fails, none is stored, and all the sources are left as they were.
+pub fn SecretHeap.store_together(
+  edit self,
+  edit sources: [List<u8>],
+  group: Group,
+  labels: [Str] = [],
+  lifetime: Duration? = none,
+  uses: Int? = none,
+) -> List<Handle> fails HeapError uses Clock {
+  deadline = @sweep_and_check_limits(lifetime, uses)
+  needed = sources.sum(source => footprint(source.size))
+  if needed > @free_bytes() { fail HeapError.allowance_used_up }
+
+  var handles = List<Handle>()
+  for at in 0..sources.size {
+    handle = @make_value(sources[at].size, group, labels.get(at) else "", deadline, uses)
+    @fill_from(handle, edit sources[at])
+    handles.push(handle)
+  }
+
+  handles
 }
 
 // Makes a value of `size` zeros, so that `write` can produce a secret in place.
@@ -340,6 +362,14 @@ fn SecretHeap.make_value(
   if deadline is some(instant) { @deadlines.set(handle.id, instant) }
   if uses is some(count) { @uses_left[handle.id] = count }
   handle
+}
+
+// Moves a secret into a new value of the same size.
+fn SecretHeap.fill_from(edit self, handle: Handle, edit source: [u8]) fails HeapError {
+  // `write` would take a use, and could find that a very short lifetime is already over.
+  @lend_to_edit(handle, (edit bytes) => bytes.copy_from(source))
+  prove if (old self).is_tidy() { @contents_of(handle) == source }
+  wipe_bytes(edit source)
 }
 
 // Returns a free span on pages that are ready for a secret, or none if values have to move first.
