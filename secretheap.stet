@@ -4,7 +4,7 @@
 
 pub module
 
-part inner/auditing, inner/ending, inner/lending, inner/moving, inner/rules
+part inner/auditing, inner/ending, inner/fitting, inner/lending, inner/moving, inner/rules
 
 import clock { random_id }
 import idmap { Id, IdMap }
@@ -161,12 +161,14 @@ pub fn SecretHeap.store_together(
   uses: Int? = none,
 ) -> List<Handle> fails HeapError uses Clock {
   deadline = @sweep_and_check_limits(lifetime, uses)
-  needed = sources.sum(source => footprint(source.size))
-  if needed > @free_bytes() { fail HeapError.allowance_used_up }
+  @check_room(sources.map(source => source.size), group)
 
   var handles = List<Handle>()
   for at in 0..sources.size {
-    handle = @make_value(sources[at].size, group, labels.get(at) else "", deadline, uses)
+    handle = @make_value(sources[at].size, group, labels.get(at) else "", deadline, uses) catch _ {
+      panic("there was room for all of the secrets")
+    }
+
     @fill_from(handle, edit sources[at])
     handles.push(handle)
   }

@@ -36,6 +36,16 @@ pub fn Memory.new(page_count: Size) -> Memory {
   }
 }
 
+// The same pages and locks, with none of the bytes.
+pub fn Memory.blank_copy(self) -> Memory {
+  Memory {
+    bytes: List.filled(@bytes.size, u8(0)),
+    pages: @pages,
+    locked_count: @locked_count,
+    lock_limit: @lock_limit,
+  }
+}
+
 // Like setrlimit, this leaves pages locked that already are.
 pub fn Memory.set_lock_limit(edit self, limit: Size) { @lock_limit = limit }
 

@@ -39,6 +39,12 @@ pub spec fn Vault.opened_only(self, before: Vault, spans: [Span], access: Access
 
 pub fn Vault.new(page_count: Size) -> Vault { Vault { memory: Memory(page_count) } }
 
+pub fn Vault.blank_copy(self) -> Vault {
+  claim every byte in result.memory.bytes { byte == 0 }
+
+  Vault { memory: @memory.blank_copy() }
+}
+
 pub fn Vault.set_lock_limit(edit self, limit: Size) { @memory.set_lock_limit(limit) }
 
 // Whether all of the span's pages are kept from both swap space and crash dumps.

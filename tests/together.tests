@@ -137,3 +137,40 @@ test "if the allowance has room for only some of the secrets, nothing changes" {
   expect_refusal(edit heap, [4088, 0], :allowance_used_up)
   expect_refusal(edit heap, [1, 1, 4073], :allowance_used_up)
 }
+
+test "if a lock limit leaves one of the secrets no place, nothing changes" {
+  var heap = SecretHeap(2)
+  heap.set_lock_limit(1)
+  expect_refusal(edit heap, [6, 4096], :lock_refused)
+  expect_refusal(edit heap, [5000, 5000], :allowance_used_up)
+
+  var sources = secrets_of_sizes([6, 4088])
+  expect heap.store_together(edit sources, Group(1)).size == 2
+}
+
+// Only pages 0 and 2 can be locked. Each has 24 bytes free, in gaps of 8 and 16.
+fn heap_with_scattered_room() -> SecretHeap {
+  var heap = SecretHeap(3)
+  sizes = [8, 4072, 16, 4096, 8, 4072, 16]
+  handles = sizes.map(size => keep(edit heap, "x".repeat(size), group: 2))
+  for at in [0, 2, 3, 4, 6] { heap.free(handles[at]) }
+  heap.set_lock_limit(2)
+  heap
+}
+
+test "no value slides for the first secret, if a later one is refused a lock" {
+  var heap = heap_with_scattered_room()
+  expect_refusal(edit heap, [24, 24, 8], :lock_refused)
+
+  // The pages that can be locked have enough bytes for these, but not next to each other.
+  expect_refusal(edit heap, [16, 16, 16], :lock_refused)
+  expect_refusal(edit heap, [8, 32], :lock_refused)
+}
+
+test "secrets that fit one by one under a lock limit are stored, even if values have to slide" {
+  var heap = heap_with_scattered_room(), sources = secrets_of_sizes([24, 24])
+  handles = heap.store_together(edit sources, Group(1))
+  expect handles.map(handle => address_of(heap, handle) / page_size) == [0, 2]
+  expect holds(edit heap, handles[0], "a".repeat(24))
+  expect holds(edit heap, handles[1], "b".repeat(24))
+}
