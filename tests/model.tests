@@ -2,7 +2,9 @@
 
 import random
 import secretheap { Ending, Exposure, Group, Handle, HeapError, SecretHeap }
-import secretheap { address_of, has_open_page, is_page_locked, page_openings, raw_region }
+import secretheap {
+  address_of, duplicate, has_open_page, is_page_locked, page_openings, raw_region,
+}
 import tasks
 import ./placement { Area, Neighbor, Surroundings, is_within }
 
@@ -23,6 +25,7 @@ data Limits { lifetime: Seconds? = none, uses: Uses? = none }
 // A step's first u8 picks one of the values that haven't been wiped.
 type Step =
   | store(Length, Guest, Limits)
+  | store_together(List<Length>, Guest, Limits)
   | resize(u8, Length)
   | renew(u8, Seconds)
   | free(u8)
@@ -66,6 +69,10 @@ fn Length.bytes(self) -> Size {
     :medium(n) => Int(n) * 7
     :long(n) => page - 64 + Int(n) * 32
   }
+}
+
+fn Limits.are_refused(self) -> Bool {
+  (@lifetime is some(seconds) and seconds <= 0) or (@uses is some(count) and count <= 0)
 }
 
 fn space_for(size: Int) -> Int {
@@ -233,6 +240,10 @@ fn Model.take_step(edit self, edit heap: SecretHeap, step: Step, salt: Int) {
     :store(length, guest, limits) => {
       @store(edit heap, secret_bytes(length.bytes(), salt), guest, limits)
     }
+    :store_together(lengths, guest, limits) => {
+      secrets = List.filled_by(lengths.size, at => secret_bytes(lengths[at].bytes(), salt + at))
+      @store_together(edit heap, secrets, guest, limits)
+    }
     :resize(choice, length) => if @pick(choice) is some(handle) {
       if @begin([handle]) is some([at]) {
         @resize(edit heap, at, length.bytes())
@@ -323,7 +334,7 @@ fn Model.store(edit self, edit heap: SecretHeap, bytes: [u8], guest: Guest, limi
   group = Group(Int(guest))
   lifetime = limits.lifetime.map(seconds => seconds * 1s)
   uses: Int? = limits.uses
-  if (lifetime is some(length) and length <= 0s) or (uses is some(count) and count <= 0) {
+  if limits.are_refused() {
     expect heap.store(edit source, group, "", lifetime, uses) fails HeapError.limit_not_positive
     expect source == copy bytes
     return
@@ -345,6 +356,41 @@ fn Model.store(edit self, edit heap: SecretHeap, bytes: [u8], guest: Guest, limi
   @live.push(Stored { handle, bytes, guest, start, uses_left: uses })
   if lifetime is some(length) { @deadlines.push((handle, @now + length)) }
   @access([@live.size - 1], 0s)
+}
+
+// The call has to do what storing them one by one does, or nothing if any of those is refused.
+fn Model.store_together(
+  edit self,
+  edit heap: SecretHeap,
+  secrets: List<List<u8>>,
+  guest: Guest,
+  limits: Limits,
+) {
+  _ = @expire()
+  var sources = copy secrets, handles = List<Handle>()
+  group = Group(Int(guest))
+  lifetime = limits.lifetime.map(seconds => seconds * 1s)
+  uses: Int? = limits.uses
+  if limits.are_refused() {
+    expect heap.store_together(edit sources, group, [], lifetime, uses) fails :limit_not_positive
+    expect sources == secrets
+    return
+  }
+
+  var twin = duplicate(heap), one_by_one = copy self
+  for bytes in secrets { one_by_one.store(edit twin, bytes, guest, limits) }
+  made = one_by_one.live[@live.size..].map(value => value.handle)
+  is_granted = @is_granted(edit heap, secrets.sum(bytes => space_for(bytes.size)), (edit it) => {
+    handles = it.store_together(edit sources, group, [], lifetime, uses)
+  })
+
+  expect is_granted == (made.size == secrets.size)
+  if is_granted {
+    expect handles == made and sources == secrets.map(bytes => List.filled(bytes.size, u8(0)))
+    self = one_by_one
+  } else {
+    expect sources == secrets
+  }
 }
 
 fn Model.resize(edit self, edit heap: SecretHeap, at: Size, size: Size) {
@@ -471,14 +517,17 @@ fn run(steps: [Step]) {
 
 test "the heap agrees with a plain list" (steps: List<Step>) { run(steps) }
 
-fn random_step(edit rng: random.Rng) -> Step {
+fn random_length(edit rng: random.Rng) -> Length {
   n = u8(rng.below(256))
-  length: Length = match rng.below(10) {
+  match rng.below(10) {
     0..=4 => :short(n)
     5..=8 => :medium(n)
     else => :long(n)
   }
+}
 
+fn random_step(edit rng: random.Rng) -> Step {
+  length = random_length(edit rng)
   choice = u8(rng.below(256))
   match rng.below(40) {
     0..=13 => :store(length, Guest.all[rng.below(5)], Limits {})
@@ -522,4 +571,25 @@ fn random_ending_step(edit rng: random.Rng) -> Step {
 test "the heap agrees with a plain list over a long run in which values end in every way" {
   var rng = random.new(each(1..=8))
   run(List.filled_by(400, _ => random_ending_step(edit rng)))
+}
+
+// Keeps the heap near a lock limit, where it's hardest to tell whether several secrets will fit.
+fn random_check_in_step(edit rng: random.Rng) -> Step {
+  lengths = List.filled_by(rng.below(5), _ => random_length(edit rng))
+  limits = Limits {
+    lifetime: if rng.below(3) == 0 { rng.below(9) } else { none },
+    uses: if rng.below(3) == 0 { rng.below(4) } else { none },
+  }
+
+  match rng.below(20) {
+    0..=7 => :store_together(lengths, Guest.all[rng.below(5)], limits)
+    8..=14 => :free(u8(rng.below(256)))
+    15 => :limit_locks([u8(0), 3, 5, 7, 7][rng.below(5)])  // These are 4, 1, 2, 3 and 3 pages.
+    else => random_ending_step(edit rng)
+  }
+}
+
+test "the heap agrees with a plain list over a long run of secrets that are stored together" {
+  var rng = random.new(each(1..=8))
+  run(List.filled_by(400, _ => random_check_in_step(edit rng)))
 }
