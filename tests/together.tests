@@ -174,3 +174,20 @@ test "secrets that fit one by one under a lock limit are stored, even if values 
   expect holds(edit heap, handles[0], "a".repeat(24))
   expect holds(edit heap, handles[1], "b".repeat(24))
 }
+
+test "a secret that takes the last lock can leave the next no place, and no other order is tried" {
+  var heap = SecretHeap(3), sources = secrets_of_sizes([4096, 8])
+  handles = [2, 3, 4].map(group => keep(edit heap, "902210", group))
+  for at in [0, 1] { heap.free(handles[at]) }
+  heap.set_lock_limit(2)
+  expect_refusal(edit heap, [8, 4096], :lock_refused)
+  expect heap.store_together(edit sources, Group(1)).size == 2
+}
+
+test "one spare lock isn't enough for a secret that needs two" {
+  var heap = SecretHeap(4)
+  handles = [4072, 4096, 4096, 4072].map(size => heap.allocate(size, Group(2)))
+  for at in [1, 2] { heap.free(handles[at]) }
+  heap.set_lock_limit(3)
+  expect_refusal(edit heap, [4096 + 32], :lock_refused)
+}
