@@ -1,7 +1,7 @@
 // Times limits and checkouts among 100,000 values. test/scale.sh runs it, and it exits with 1 if an
 // answer is wrong or a part takes two seconds.
 
-import secretheap { Group, Handle, SecretHeap }
+import secretheap { Group, Handle, SecretHeap, page_size }
 
 const value_count = 100_000
 
@@ -60,6 +60,19 @@ fn use_up_together(edit heap: SecretHeap) {
   check(heap.read_together(handles + handles, all => all.size) == 2 * value_count, "the read")
 }
 
+fn check_in_and_expire(edit heap: SecretHeap, per_call: Size) {
+  var clock = ManualClock {}
+  with Clock = edit clock {
+    for group in 0..value_count / per_call {
+      var codes = List.filled(per_call, List.filled(8, u8(7)))
+      _ = heap.store_together(edit codes, Group(group), lifetime: 1h)
+    }
+  }
+
+  clock.time = 1h
+  with Clock = edit clock { check(heap.sweep() == value_count, "the sweep") }
+}
+
 fn measure<E>(name: Str, work: fn(edit SecretHeap) fails E) fails E | Wrong {
   start = Clock.monotonic()
   var heap = SecretHeap(2048)
@@ -75,4 +88,10 @@ fn main() {
   measure("check out every group", (edit heap) => check_out_every_group(edit heap))
   measure("renew five times and free all", (edit heap) => renew_and_free_all(edit heap))
   measure("use up in one read", (edit heap) => use_up_together(edit heap))
+  measure("check in four at a time", (edit heap) => check_in_and_expire(edit heap, 4))
+  measure("check in all at once", (edit heap) => check_in_and_expire(edit heap, value_count))
+  measure("check in with just enough locks", (edit heap) => {
+    heap.set_lock_limit((value_count * 8).ceil_div(page_size))
+    check_in_and_expire(edit heap, 4)
+  })
 }

@@ -36,6 +36,8 @@ SECRET = b"ABCDEFG" * 3
 ARRAY = "var typed = [u8(0); 2048]; fill(edit typed)"
 LIST = "var typed = List.filled(2048, u8(0)); fill(edit typed)"
 STORE = "code = heap.store(edit typed, Group(1))"
+LISTS = f"{LIST}; var both = [typed, List.filled(2048, u8(0))]; fill(edit both[1])"
+TOGETHER = "_ = heap.store_together(edit both, Group(1))"
 WRITE = "code = heap.allocate(2048, Group(1)); heap.write(code, (edit bytes) => fill(edit bytes))"
 EXPIRE = "heap.renew(code, 1us); _ = tasks.sleep(2ms); heap.sweep()"
 NEIGHBOR = "_ = heap.allocate(8, Group(1))"
@@ -46,6 +48,7 @@ CASES = [
     ("a value that was never freed", WRITE, True),
     ("an array that was stored", f"{ARRAY}; {STORE}; heap.free(code)", False),
     ("a list that was stored", f"{LIST}; {STORE}; heap.free(code)", False),
+    ("lists that were stored together", f"{LISTS}; {TOGETHER}; _ = heap.free_all()", False),
     ("a freed value", f"{WRITE}; heap.free(code)", False),
     ("a value on a page still in use", f"{WRITE}; {NEIGHBOR}; heap.free(code)", False),
     ("a value that shrank", f"{WRITE}; heap.resize(code, 8)", False),
