@@ -160,11 +160,48 @@ pub fn SecretHeap.store_together(
   lifetime: Duration? = none,
   uses: Int? = none,
 ) -> List<Handle> fails HeapError uses Clock {
+  claim @was_timed(old self, lifetime)
+  claim (fails :limit_not_positive) == not are_positive(lifetime, uses)
+  claim if fails { @has_swept_values(old self) and sources == old sources }
+  claim if fails { @has_vault_of_sweep(old self) }
+
+  claim if succeeds {
+    result.size == sources.size and every source in sources { is_zeros(source) }
+  }
+
+  claim if succeeds and (old self).is_tidy() { @holds_each(result, old sources) }
+  claim if succeeds and (old self).is_tidy() { @has_made_only(old self, result) }
+
+  // Each lifetime is counted from the one `began_at`, so the deadlines are the same.
+  claim if succeeds and (old self).has_no_stray_limits() {
+    every handle in result { @has_limits(handle, lifetime, uses) }
+  }
+
   deadline = @sweep_and_check_limits(lifetime, uses)
   @check_room(sources.map(source => source.size), group)
 
+  spec swept = self
   var handles = List<Handle>()
   for at in 0..sources.size {
+    invariant handles.size == at and @stays_sound(swept)
+    invariant every n, source in sources {
+      if n < at { is_zeros(source) } else { source == (old sources)[n] }
+    }
+
+    invariant every handle in handles { @has(handle) and not swept.values.has(handle.id) }
+    invariant every id: Id<Value> {
+      if swept.values.has(id) { @values.has(id) }
+    }
+
+    invariant if swept.is_tidy() { @holds_each(handles, old sources) }
+    invariant if swept.is_tidy() {
+      every id: Id<Value> { is_named(handles, id) or @keeps_value(swept, id) }
+    }
+
+    invariant if swept.has_no_stray_limits() {
+      every handle in handles { @has_limits(handle, lifetime, uses) }
+    }
+
     handle = @make_value(sources[at].size, group, labels.get(at) else "", deadline, uses) catch _ {
       panic("there was room for all of the secrets")
     }
@@ -352,6 +389,24 @@ fn SecretHeap.make_value(
   deadline: Instant?,
   uses: Int?,
 ) -> Handle fails HeapError {
+  claim @stays_sound(old self) and not (fails :limit_not_positive)
+  claim if fails { identical(self, SecretHeap { ..old self, layout: @layout }) }
+  claim if succeeds {
+    @value_of(result)?.size == size and not (old @values).has(result.id)
+  }
+
+  claim if succeeds and (old self).is_tidy() {
+    @has_added(old self, result, repeated_byte(0, size))
+  }
+
+  claim if succeeds {
+    every id: Id<Value> { id == result.id or @keeps_value(old self, id) }
+  }
+
+  claim if succeeds and (old self).has_no_stray_limits() {
+    @deadlines.of(result.id) == deadline and @uses_left.get(result.id) == uses
+  }
+
   needed = footprint(size)
   if needed > @free_bytes() { fail HeapError.allowance_used_up }
   span = @find_place(needed, group) else {
@@ -368,6 +423,14 @@ fn SecretHeap.make_value(
 
 // Moves a secret into a new value of the same size.
 fn SecretHeap.fill_from(edit self, handle: Handle, edit source: [u8]) fails HeapError {
+  proved require @has(handle)
+
+  claim succeeds and is_zeros(source) and @stays_sound(old self)
+  claim @has_places_of(old self, except: none)
+  claim if (old self).is_tidy() {
+    @contents_of(handle) == old source and @has_contents_of(old self, except: handle.id)
+  }
+
   // `write` would take a use, and could find that a very short lifetime is already over.
   @lend_to_edit(handle, (edit bytes) => bytes.copy_from(source))
   prove if (old self).is_tidy() { @contents_of(handle) == source }

@@ -88,6 +88,38 @@ spec fn SecretHeap.has_made(self, before: SecretHeap, handle: Handle, bytes: [u8
     and @has_swept_others(before, except: handle.id)
 }
 
+// Whether each handle has a value of its own, whose bytes are the secret at the same position.
+spec fn SecretHeap.holds_each(self, handles: [Handle], secrets: [List<u8>]) -> Bool {
+  handles.size <= secrets.size and every at, handle in handles {
+    @contents_of(handle) == secrets[at][..]
+      and every earlier in 0..at { handles[earlier].id != handle.id }
+  }
+}
+
+// Whether these values are new, and the others were only swept, or moved to make room.
+spec fn SecretHeap.has_made_only(self, before: SecretHeap, handles: [Handle]) -> Bool {
+  every id: Id<Value> {
+    if is_named(handles, id) {
+      not before.values.has(id) or before.is_due(id, @began_at)
+    } else if before.is_due(id, @began_at) {
+      @is_gone(id)
+    } else {
+      @keeps_value(before, id)
+    }
+  }
+}
+
+// Whether the value has the limits that it had, and in a tidy heap the bytes, wherever it is now.
+spec fn SecretHeap.keeps_value(self, before: SecretHeap, id: Id<Value>) -> Bool {
+  @values.has(id) == before.values.has(id)
+    and @keeps_limits(before, id)
+    and if before.is_tidy() { @contents(id) == before.contents(id) }
+}
+
+spec fn is_zeros(bytes: [u8]) -> Bool {
+  every byte in bytes { byte == 0 }
+}
+
 // Whether the value is what it was before, cut short or padded with zeros to this size.
 spec fn SecretHeap.was_resized(self, before: SecretHeap, id: Id<Value>, size: Int) -> Bool {
   @contents(id) is some(bytes)
