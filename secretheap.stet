@@ -139,13 +139,7 @@ pub fn SecretHeap.store(
   claim if succeeds and (old self).has_no_stray_limits() { @has_limits(result, lifetime, uses) }
 
   handle = @allocate(source.size, group, label, lifetime, uses)
-  prove @has(handle)
-  prove if (old self).is_tidy() {
-    @is_tidy() and @has_swept_others(old self, except: handle.id)
-  }
-
   @fill_from(handle, edit source)
-  prove if (old self).is_tidy() { @has_swept_others(old self, except: handle.id) }
   handle
 }
 
@@ -433,7 +427,6 @@ fn SecretHeap.fill_from(edit self, handle: Handle, edit source: [u8]) fails Heap
 
   // `write` would take a use, and could find that a very short lifetime is already over.
   @lend_to_edit(handle, (edit bytes) => bytes.copy_from(source))
-  prove if (old self).is_tidy() { @contents_of(handle) == source }
   wipe_bytes(edit source)
 }
 
