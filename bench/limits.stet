@@ -1,5 +1,5 @@
 // Times limits and checkouts among 100,000 values. test/scale.sh runs it, and it exits with 1 if an
-// answer is wrong or a part takes two seconds.
+// answer is wrong or a part takes two seconds for that many.
 
 import secretheap { Group, Handle, SecretHeap, page_size }
 
@@ -60,27 +60,27 @@ fn use_up_together(edit heap: SecretHeap) {
   check(heap.read_together(handles + handles, all => all.size) == 2 * value_count, "the read")
 }
 
-fn check_in_and_expire(edit heap: SecretHeap, per_call: Size) {
+fn check_in_and_expire(edit heap: SecretHeap, calls: Size, per_call: Size) {
   var clock = ManualClock {}
   with Clock = edit clock {
-    for group in 0..value_count / per_call {
+    for group in 0..calls {
       var codes = List.filled(per_call, List.filled(8, u8(7)))
       _ = heap.store_together(edit codes, Group(group), lifetime: 1h)
     }
   }
 
   clock.time = 1h
-  with Clock = edit clock { check(heap.sweep() == value_count, "the sweep") }
+  with Clock = edit clock { check(heap.sweep() == calls * per_call, "the sweep") }
 }
 
-fn measure<E>(name: Str, work: fn(edit SecretHeap) fails E) fails E | Wrong {
+fn measure<E>(name: Str, work: fn(edit SecretHeap) fails E, limit: Duration = 2s) fails E | Wrong {
   start = Clock.monotonic()
   var heap = SecretHeap(2048)
   work(edit heap)
   time = Clock.monotonic() - start
   Console.print("{name}: {time}")
   check(heap.locked_pages() == 0, "the locks")
-  check(time < 2s, "the time")
+  check(time < limit, "the time")
 }
 
 fn main() {
@@ -88,10 +88,17 @@ fn main() {
   measure("check out every group", (edit heap) => check_out_every_group(edit heap))
   measure("renew five times and free all", (edit heap) => renew_and_free_all(edit heap))
   measure("use up in one read", (edit heap) => use_up_together(edit heap))
-  measure("check in four at a time", (edit heap) => check_in_and_expire(edit heap, 4))
-  measure("check in all at once", (edit heap) => check_in_and_expire(edit heap, value_count))
+  measure("check in four at a time", (edit heap) => {
+    check_in_and_expire(edit heap, calls: value_count / 4, per_call: 4)
+  })
+
+  // This has over ten times as many values as the others.
+  measure("fill the heap in one call", (edit heap) => {
+    check_in_and_expire(edit heap, calls: 1, per_call: heap.free_bytes() / 8)
+  }, limit: 20s)
+
   measure("check in with just enough locks", (edit heap) => {
     heap.set_lock_limit((value_count * 8).ceil_div(page_size))
-    check_in_and_expire(edit heap, 4)
+    check_in_and_expire(edit heap, calls: value_count / 4, per_call: 4)
   })
 }
