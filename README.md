@@ -35,6 +35,7 @@ heap never moves a value just to separate groups. Rule 7 in NOTES.md says exactl
 | Call | What it does |
 |-|-|
 | `store(edit source, group, label, lifetime, uses)` | Moves a secret in, wipes `source` and returns a handle. The last three are optional. |
+| `store_together(edit sources, group, labels, lifetime, uses)` | Stores several secrets, or none of them, and returns their handles in order. The last three are optional. |
 | `allocate(size, group, label, lifetime, uses)` | Makes a value of zeros, to be filled by `write`. |
 | `read(handle, look)`, `write(handle, change)` | Lends the bytes to a closure, and then closes their pages. |
 | `read_together(handles, look)` | Lends several values at once, as for a comparison. |
@@ -68,6 +69,19 @@ A limit of zero or less fails with `:limit_not_positive`, before any other error
 However a value ends, it's as if freed. Its audit entry has `is_freed`, and an `ending` of `:freed`,
 `:used_up` or `:expired(late)`, where `late` is how long after the deadline the wiping call began.
 
+### Several secrets at once
+```stet
+var secrets = [copy "471108".bytes, copy "hunter22".bytes, copy "0042".bytes]
+handles = heap.store_together(edit secrets, Group(1042), ["door", "wifi", "safe"], lifetime: 1h)
+```
+
+Each secret becomes a value of its own, placed as if you had stored them one by one. They all get
+the same deadline, and each has the whole number of `uses`. Labels go to the secrets in order, and
+spare ones are ignored. A secret with no label gets the empty one. A limit of zero or less is
+refused even if the list is empty.
+
+If there's no room or no lock for one of them, the call stores none and keeps every source.
+
 ### What's up to you
 The heap can't be copied or printed, and a closure can't keep the bytes that it's lent. The rest is
 up to you:
@@ -77,6 +91,8 @@ up to you:
   stop then. A code with a minute left at night may still have that minute in the morning. If that
   matters, free your values before the machine sleeps, or as it wakes.
 - A `store` that fails leaves the secret in `source`, so that you can try again.
+- `store_together` wipes the list that you pass. Writing `[door, wifi]` copies those variables if
+  you use them again, and they then keep their secrets. So read each secret straight into the list.
 - Dropping the heap wipes nothing by itself, and a failure can drop it before you free your values.
   So put `must wipe memory` at the top of main's file, which zeroes memory as it's freed.
 
@@ -90,6 +106,9 @@ secretheap.fakes.
   what it was, cut short or padded with zeros. Storing, accessing, resizing or freeing a value
   leaves the bytes of the others that remain as they were, even if they have to move. `store` wipes
   its source.
+- **Secrets that are stored together each get a new value,** whose bytes are the secret at its
+  handle's position. They all get the same deadline and the whole number of uses, and every source
+  ends up as zeros.
 - **An access lends exactly the value's bytes,** and a write's edits are kept unless that was the
   last use (proved.stet). Once `free` returns, the value is gone, and after `free_all`, all are. A
   call with a freed value's handle, or with one from another heap, fails and only wipes what's due.
@@ -107,15 +126,16 @@ secretheap.fakes.
   openings as the memory system has.
 - **Swap space and crash dumps get only zeros** between calls, and a page is all zeros at the moment
   that it's unlocked.
-- **A refused `store`, `allocate` or `resize`** changes no value, no byte of the region and no lock,
-  and opens no page, apart from wiping what's due. The same goes for any renewal, except that it
-  sets its value's deadline.
+- **A refused `store`, `store_together`, `allocate` or `resize`** changes no value, no source, no
+  byte of the region and no lock, and opens no page, apart from wiping what's due. The same goes for
+  any renewal, except that it sets its value's deadline.
 
 The proofs stop here:
 - They cover calls that return or fail, and say nothing of one that panics. That a new place
   overlaps no other value, that a secret is only written to locked pages, that a wipe left only
-  zeros, and that `free_group` found no other group's value, is checked on every call, and the
-  proofs rely on those checks. That the checks never panic is only tested.
+  zeros, that `free_group` found no other group's value, and that `store_together` doesn't run out
+  of room partway, is checked on every call, and the proofs rely on those checks. That the checks
+  never panic is only tested.
 - They compare deadlines with the one time that a call reads for them. That it's read as the call
   begins, and converted correctly, is only tested.
 - They cover the closures that this package passes. Those in proved.stet copy a value out,
@@ -126,20 +146,20 @@ The proofs stop here:
 ## What's only tested
 - Placement, and that a request is granted whenever it fits.
 - That `free_group` finds all of the group's values, and the counts that it and `free_all` return.
-- `time_to_next_deadline`, and what the audit says of how a value ended and how late.
+- `time_to_next_deadline`, and what the audit says of a value's label, how it ended and how late.
 - The audit's times, and how it gets from the pages' meters to each value's entry. For a value that
   moves, the model only checks limits on how many openings that request added.
 - That storing, resizing and ending a value open only the pages where they write, move or wipe
   something, and that a page is unlocked as soon as it's empty.
 - That a freed value's handle never comes to name a later value.
-- That the optimizer keeps each wipe, including that of `store`'s source.
+- That the optimizer keeps each wipe, including that of a stored secret's source.
 - That the simulated system faults, swaps and dumps as a real one would.
 
 tests/model.tests runs the heap beside a plain list. After each step it compares every byte of the
 region, each page's lock and openings, and where the value went. test/misuse.sh checks that copying
 or printing the heap, or keeping lent bytes, doesn't compile. test/leftovers.py searches a built
-program's real memory for what should have been wiped. test/scale.sh times limits and checkouts
-among 100,000 values. Run those three with `stet test --scripts`.
+program's real memory for what should have been wiped. test/scale.sh times limits, check-ins and
+checkouts among 100,000 values. Run those three with `stet test --scripts`.
 
 ## Speed
 bench/main.stet stores and frees values of 4 to 64 bytes. These times are from one x86-64 machine.
@@ -154,3 +174,8 @@ between them. So leave a little headroom.
 
 Finding what's due, or a group's values, doesn't go through the others. bench/limits.stet stores
 100,000 values with lifetimes, reads each, frees 1,000 groups and sweeps up the rest in 0.07 s.
+25,000 calls of `store_together`, with four secrets each, and their sweep take 0.04 s.
+
+Close to a lock limit that's lower than the allowance, `store_together` may first have to try its
+placement on a copy of the heap's records, which has no secrets. With 2,048 pages, that takes from
+1 ms when they're empty to 85 ms when they hold a million values.
