@@ -112,18 +112,22 @@ secretheap.fakes.
 - **An access lends exactly the value's bytes,** and a write's edits are kept unless that was the
   last use (proved.stet). Once `free` returns, the value is gone, and after `free_all`, all are. A
   call with a freed value's handle, or with one from another heap, fails and only wipes what's due.
-- **A value is never lent at or after its deadline, or more often than its uses allow.** It gets the
-  limits that it was given. Only a renewal changes its deadline, and only an access changes its
-  uses, by taking one. A limit is refused exactly when it's zero or less.
-- **What's due or used up is gone** once a call that wipes has returned or failed, and so none of
-  its bytes are left.
+- **No access that begins at or after a value's deadline gets the value.** One that began in time
+  keeps it until its closure ends, however late that is.
+- **A value gets the limits that it was given, and is never lent more often than its uses allow.**
+  Only a renewal changes its deadline, and only an access changes its uses, by taking one. A limit
+  is refused exactly when it's zero or less.
+- **What's due or used up is gone** once a call that makes, accesses, resizes, renews, frees or
+  sweeps values has returned or failed. That's each value that was due as the call began, or whose
+  last use it took.
 - **No value ends early.** A call ends only those that were due as it began, whose last use it took,
-  or that it was told to free. Ending one moves no other.
-- **Lending a value opens only the pages of its place,** once each, and a read never makes one
-  writable. An access with nothing to wipe opens no others. Every page is closed between calls, even
-  after an access that failed.
-- **No opening goes uncounted.** For each page, the audit's meter has counted exactly as many
-  openings as the memory system has.
+  or that it was told to free. Ending one moves no other. For `free_group`, this goes by the group
+  that the heap has on record. That it's the one you gave is only tested.
+- **An access opens only its values' pages,** once each, and a read doesn't make them writable. The
+  exception is one that also wipes a value that's due or used up, since wiping opens pages to write.
+- **Every page is closed between calls,** even after an access that failed.
+- **The heap counts every opening of each page.** What `audit()` then reports for each value is only
+  tested.
 - **Swap space and crash dumps get only zeros** between calls, and a page is all zeros at the moment
   that it's unlocked.
 - **A refused `store`, `store_together`, `allocate` or `resize`** changes no value, no source, no
@@ -131,11 +135,14 @@ secretheap.fakes.
   any renewal, except that it sets its value's deadline.
 
 The proofs stop here:
-- They cover calls that return or fail, and say nothing of one that panics. That a new place
-  overlaps no other value, that a secret is only written to locked pages, that a wipe left only
-  zeros, that `free_group` found no other group's value, and that `store_together` doesn't run out
-  of room partway, is checked on every call, and the proofs rely on those checks. That the checks
-  never panic is only tested.
+- They cover calls that return or fail, and say nothing of one that panics.
+- They rely on these five things, which are checked on every call. A check that fails panics, and
+  it's only tested that none does.
+  - A new place overlaps no other value.
+  - A secret is only written to locked pages.
+  - A wipe left only zeros.
+  - `free_group` found no other group's value.
+  - `store_together` doesn't run out of room partway.
 - They compare deadlines with the one time that a call reads for them. That it's read as the call
   begins, and converted correctly, is only tested.
 - They cover the closures that this package passes. Those in proved.stet copy a value out,
@@ -147,8 +154,8 @@ The proofs stop here:
 - Placement, and that a request is granted whenever it fits.
 - That `free_group` finds all of the group's values, and the counts that it and `free_all` return.
 - `time_to_next_deadline`, and what the audit says of a value's label, how it ended and how late.
-- The audit's times, and how it gets from the pages' meters to each value's entry. For a value that
-  moves, the model only checks limits on how many openings that request added.
+- The openings and times in each value's audit entry. For a value that moves, the model only checks
+  limits on how many openings that request added.
 - That storing, resizing and ending a value open only the pages where they write, move or wipe
   something, and that a page is unlocked as soon as it's empty.
 - That a freed value's handle never comes to name a later value.
