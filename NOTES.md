@@ -1,9 +1,7 @@
 # Notes
 
 ## Open questions about the spec
-- **What if only some of the secrets in a `store_together` fit?** The ticket doesn't say. Taken as
-  one request under rule 3: none is stored and every source is kept. The same goes if it's a lock
-  limit that leaves one of them no place.
+None.
 
 ## Rules that must always hold
 1. Once I free, shrink or move a value, none of its old bytes remain anywhere in the region. Every
@@ -41,6 +39,8 @@
 - Callers needn't close the heap. Dropping it frees no value, so they stay in the process's memory
   unless the program says `must wipe memory`.
 - A `store` that fails keeps its source, so that the caller can free something and try again.
+- If only some of the secrets in a `store_together` fit, for want of room or of a lock, none is
+  stored and every source is kept.
 - `store_together` places and writes its secrets one by one, so each counts as exposed while later
   ones are written to its page. Under a lock limit it tries no other order, even if that would fit.
 - If its secrets need more than the free bytes in all, `store_together` says that the allowance is
