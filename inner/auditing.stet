@@ -32,7 +32,7 @@ pub fn SecretHeap.audit(self) -> List<AuditEntry> {
 }
 
 // Drops freed values from later audits. Until then, each keeps an entry in ordinary memory.
-pub fn SecretHeap.forget_freed(edit self) {
+pub fn SecretHeap.forget_freed(edit self, _report: [AuditEntry]? = none) {
   claim every id: Id<Value> { @is_untouched(old self, id) }
 
   @freed.clear()

@@ -1,0 +1,49 @@
+import secretheap { Group, Handle, SecretHeap }
+import ./helpers { ManualClock, holds }
+
+with Clock = ManualClock {}
+
+fn labels(heap: SecretHeap) -> List<Text> { heap.audit().map(entry => entry.label) }
+
+fn allocate_three(edit heap: SecretHeap) -> List<Handle> {
+  ["a", "b", "c"].map(label => heap.allocate(8, Group(1), label))
+}
+
+test "a value that ends after a report is still in the next one, with all of its exposure" {
+  var heap = SecretHeap(2), code = copy "471108".bytes, password = copy "hunter22".bytes
+  door = heap.store(edit code, Group(1), "door", lifetime: 60s)
+  wifi = heap.store(edit password, Group(2), "wifi")
+  first = heap.audit()
+  heap.read(door, _ => { Clock.time += 60s })
+  expect holds(edit heap, wifi, "hunter22")
+
+  heap.forget_freed(first)
+  expect labels(heap) == ["door", "wifi"]
+  second = heap.audit()
+  expect second[0].ending == :expired(0s) and second[0].exposed.time == 60s
+
+  heap.forget_freed(second)
+  expect labels(heap) == ["wifi"]
+}
+
+test "a report that's repeated, empty or another heap's drops nothing more" {
+  var heap = SecretHeap(1), other = SecretHeap(1)
+  handles = allocate_three(edit heap)
+  heap.free(handles[0])
+  report = heap.audit()
+  heap.free(handles[1])
+  for _ in 0..2 {
+    heap.forget_freed(report)
+    expect labels(heap) == ["b", "c"]
+  }
+
+  heap.forget_freed([])
+  expect labels(heap) == ["b", "c"]
+
+  for handle in allocate_three(edit other) { other.free(handle) }
+  heap.forget_freed(other.audit())
+  expect labels(heap) == ["b", "c"]
+
+  heap.forget_freed()
+  expect labels(heap) == ["c"]
+}
