@@ -32,7 +32,17 @@ pub fn SecretHeap.audit(self) -> List<AuditEntry> {
 }
 
 // Drops freed values from later audits. Until then, each keeps an entry in ordinary memory.
-pub fn SecretHeap.forget_freed(edit self, _report: [AuditEntry]? = none) {
+pub fn SecretHeap.forget_freed(edit self, report: [AuditEntry]? = none) {
+  // No entry is lost unless the report shows that its value had ended.
+  claim if report is some(shown) {
+    every entry in old @freed { @freed.has(entry) or shows_ended(shown, entry.handle) }
+  }
+
+  // The entries that remain are as they were, and none has been dealt with.
+  claim every entry in @freed {
+    (old @freed).has(entry) and report is some(shown) and not shows_ended(shown, entry.handle)
+  }
+
   claim every id: Id<Value> { @is_untouched(old self, id) }
 
   @freed.clear()

@@ -1,7 +1,7 @@
 // Runs the heap beside a plain list of byte strings, and inspects the whole region after each step.
 
 import random
-import secretheap { Ending, Exposure, Group, Handle, HeapError, SecretHeap }
+import secretheap { AuditEntry, Ending, Exposure, Group, Handle, HeapError, SecretHeap }
 import secretheap {
   address_of, duplicate, has_open_page, is_page_locked, page_openings, raw_region,
 }
@@ -37,6 +37,8 @@ type Step =
   | wait(u8)
   | sweep
   | limit_locks(u8)
+  | report
+  | forget(u8?)  // This picks one of the reports so far, or gives none.
 
 data Stored {
   handle: Handle,
@@ -49,12 +51,17 @@ data Stored {
   ending: Ending? = none,
 }
 
+// An audit, and the values that had ended when it was taken.
+data Report { entries: List<AuditEntry>, ended: List<Handle> }
+
 // The first and last page of some bytes.
 type Pages = (Int, Int)
 
 type Model {
   live: List<Stored> = [],
   freed: List<Stored> = [],
+  forgotten: List<Handle> = [],
+  reports: List<Report> = [Report { entries: [], ended: [] }],
   lock_limit: Int = page_count,
   now: Duration = 0s,
   deadlines: List<(Handle, Duration)> = [],  // These are in the order that they were set.
@@ -325,6 +332,21 @@ fn Model.take_step(edit self, edit heap: SecretHeap, step: Step, salt: Int) {
       @lock_limit = if n % 2 == 0 { page_count } else { Int(n) / 2 % page_count }
       heap.set_lock_limit(@lock_limit)
     }
+    :report => @reports.push(Report { entries: heap.audit(), ended: @freed.map(it => it.handle) })
+    :forget(choice) => {
+      // What's about to be dropped has to be right too.
+      @check_audit(heap)
+      if choice is some(n) {
+        report = @reports[Int(n) % @reports.size]
+        heap.forget_freed(report.entries)
+        @forgotten.extend(report.ended)
+      } else {
+        heap.forget_freed()
+        @forgotten = @freed.map(it => it.handle)
+      }
+
+      @check_audit(heap)
+    }
   }
 }
 
@@ -491,7 +513,8 @@ fn Model.inspect(self, heap: SecretHeap) {
 
 fn Model.check_audit(self, heap: SecretHeap) {
   audit = heap.audit()
-  for (values, is_freed) in [(@live[..], false), (@freed[..], true)] {
+  remembered = @freed.filter(value => not @forgotten.has(value.handle))
+  for (values, is_freed) in [(@live[..], false), (remembered[..], true)] {
     reported = audit.filter(entry => entry.is_freed == is_freed)
     expect reported.size == values.size
     for value in values {
@@ -592,4 +615,19 @@ fn random_check_in_step(edit rng: random.Rng) -> Step {
 test "the heap agrees with a plain list over a long run of secrets that are stored together" {
   var rng = random.new(each(1..=8))
   run(List.filled_by(400, _ => random_check_in_step(edit rng)))
+}
+
+// Any calls may come between a report and forgetting with it, and it needn't be the latest.
+fn random_reporting_step(edit rng: random.Rng) -> Step {
+  match rng.below(40) {
+    0..=3 => :report
+    4..=7 => :forget(u8(rng.below(256)))
+    8 => :forget(none)
+    else => random_ending_step(edit rng)
+  }
+}
+
+test "the heap agrees with a plain list over a long run of reports and forgetting" {
+  var rng = random.new(each(1..=8))
+  run(List.filled_by(200, _ => random_reporting_step(edit rng)))
 }
