@@ -34,6 +34,7 @@ None.
 11. When I store several secrets in one call, each handle reads back the secret that I gave at its
     position, and once the call has succeeded, every source is all zeros.
 12. The values that one call stores with a lifetime all get the same deadline.
+13. Forgetting with a report never drops an entry unless that report shows the value as ended.
 
 ## Other rules
 - Callers needn't close the heap. Dropping it frees no value, so they stay in the process's memory

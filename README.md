@@ -24,7 +24,9 @@ fn main() {
   Console.print("all digits: {is_digits}")
   heap.free(code)
 
-  for entry in heap.audit() { Console.print("{entry.label}: exposed for {entry.exposed.time}") }
+  report = heap.audit()
+  for entry in report { Console.print("{entry.label}: exposed for {entry.exposed.time}") }
+  heap.forget_freed(report)
 }
 ```
 
@@ -46,7 +48,7 @@ heap never moves a value just to separate groups. Rule 7 in NOTES.md says exactl
 | `sweep()` | Wipes the values that are due, and says how many. |
 | `time_to_next_deadline()` | Says when to sweep next. That's zero if a deadline has passed, and none if there's none. |
 | `audit()` | Says how often and how long each value was exposed, and how much of that was its own accesses, and how it ended. |
-| `forget_freed()` | Drops the values that have ended from the audit. Call it after each report, or their entries pile up. |
+| `forget_freed(report)` | Drops the values that a report shows as ended from the audit. Call it with each report that you've dealt with, or their entries pile up. |
 | `size_of(handle)`, `free_bytes()`, `locked_pages()` | Report sizes, without opening a page. |
 | `swap_image()`, `crash_dump()`, `set_lock_limit(pages)` | Show what the simulated system would leak, and make it refuse locks. |
 
@@ -68,6 +70,16 @@ A limit of zero or less fails with `:limit_not_positive`, before any other error
 
 However a value ends, it's as if freed. Its audit entry has `is_freed`, and an `ending` of `:freed`,
 `:used_up` or `:expired(late)`, where `late` is how long after the deadline the wiping call began.
+
+### Reports
+Pass `forget_freed` the report that you've dealt with, as the example does. It drops only the
+entries that the report shows as ended, by their `is_freed`. A value that the report shows as live,
+or doesn't list, keeps its entry. Another heap's entries, and those already dropped, are ignored,
+and an empty report drops nothing.
+
+**`forget_freed()` with no report can lose exposure that you've never seen.** It drops every value
+that has ended, and any call since your last report may have ended one, such as a read that wiped
+another value that was due. No report then shows how that value ended, or its last exposure.
 
 ### Several secrets at once
 ```stet
@@ -127,6 +139,9 @@ secretheap.fakes.
   exception is one that also wipes a value that's due or used up, since wiping opens pages to write.
 - **Every page is closed between calls,** even after an access that failed.
 - **The heap counts every opening of each page.** What `audit()` then reports for each value is only
+  tested.
+- **Forgetting with a report drops just the entries that it shows as ended,** and leaves the others
+  as they were. That a value gets its entry as it ends, and that no other call drops one, is only
   tested.
 - **Swap space and crash dumps get only zeros** between calls, and a page is all zeros at the moment
   that it's unlocked.

@@ -1,5 +1,5 @@
 // Times limits and checkouts among 100,000 values. test/scale.sh runs it, and it exits with 1 if an
-// answer is wrong or a part takes two seconds for that many.
+// answer is wrong or a part takes too long, which for most is two seconds.
 
 import secretheap { Group, Handle, SecretHeap, page_size }
 
@@ -73,6 +73,13 @@ fn check_in_and_expire(edit heap: SecretHeap, calls: Size, per_call: Size) {
   with Clock = edit clock { check(heap.sweep() == calls * per_call, "the sweep") }
 }
 
+fn report_and_forget(edit heap: SecretHeap) {
+  _ = fill(edit heap)
+  check(heap.free_all() == value_count, "freeing everything")
+  heap.forget_freed(heap.audit())
+  check(heap.audit().is_empty(), "the audit")
+}
+
 fn measure<E>(name: Str, work: fn(edit SecretHeap) fails E, limit: Duration = 2s) fails E | Wrong {
   start = Clock.monotonic()
   var heap = SecretHeap(2048)
@@ -88,6 +95,7 @@ fn main() {
   measure("check out every group", (edit heap) => check_out_every_group(edit heap))
   measure("renew five times and free all", (edit heap) => renew_and_free_all(edit heap))
   measure("use up in one read", (edit heap) => use_up_together(edit heap))
+  measure("report and forget", (edit heap) => report_and_forget(edit heap), limit: 1s)
   measure("check in four at a time", (edit heap) => {
     check_in_and_expire(edit heap, calls: value_count / 4, per_call: 4)
   })

@@ -31,7 +31,8 @@ pub fn SecretHeap.audit(self) -> List<AuditEntry> {
   entries
 }
 
-// Drops freed values from later audits. Until then, each keeps an entry in ordinary memory.
+// Drops the values that `report` shows as ended from later audits. Until then, each keeps an entry
+// in ordinary memory. With no report, this drops all that have ended, even if no audit showed that.
 pub fn SecretHeap.forget_freed(edit self, report: [AuditEntry]? = none) {
   // No entry is lost unless the report shows that its value had ended.
   claim if report is some(shown) {
@@ -45,7 +46,12 @@ pub fn SecretHeap.forget_freed(edit self, report: [AuditEntry]? = none) {
 
   claim every id: Id<Value> { @is_untouched(old self, id) }
 
-  @freed.clear()
+  if report is some(shown) {
+    ended = Set.of(shown.filter_map(entry => if entry.is_freed { entry.handle } else { none }))
+    @freed.retain(entry => not ended.has(entry.handle))
+  } else {
+    @freed.clear()
+  }
 }
 
 fn SecretHeap.audit_entry(self, id: Id<Value>, ending: Ending?) -> AuditEntry {
