@@ -73,6 +73,19 @@ fn check_in_and_expire(edit heap: SecretHeap, calls: Size, per_call: Size) {
   with Clock = edit clock { check(heap.sweep() == calls * per_call, "the sweep") }
 }
 
+// Each check-in needs just one of the three spare locks.
+fn check_in_near_lock_limit(edit heap: SecretHeap, full_pages: Size) {
+  heap.set_lock_limit(full_pages + 3)
+  for _ in 0..full_pages * page_size / 8 { _ = heap.allocate(8, Group(0)) }
+  for group in 1..=25_000 {
+    var codes = List.filled(4, List.filled(8, u8(7)))
+    _ = heap.store_together(edit codes, Group(group))
+    check(heap.free_group(Group(group)) == 4, "a checkout")
+  }
+
+  _ = heap.free_all()
+}
+
 fn report_and_forget(edit heap: SecretHeap) {
   _ = fill(edit heap)
   check(heap.free_all() == value_count, "freeing everything")
@@ -109,4 +122,10 @@ fn main() {
     heap.set_lock_limit((value_count * 8).ceil_div(page_size))
     check_in_and_expire(edit heap, calls: value_count / 4, per_call: 4)
   })
+
+  for full_pages in [0, 196] {
+    measure("check in near a lock limit, beside {full_pages} full pages", (edit heap) => {
+      check_in_near_lock_limit(edit heap, full_pages)
+    }, limit: 1s)
+  }
 }

@@ -191,3 +191,15 @@ test "one spare lock isn't enough for a secret that needs two" {
   heap.set_lock_limit(3)
   expect_refusal(edit heap, [4096 + 32], :lock_refused)
 }
+
+test "with one spare lock, just over a page of secrets only fits if the first joins its group" {
+  var heap = SecretHeap(3), sources = secrets_of_sizes([1000, 4096])
+  handles = [(8, 2), (8, 3), (3096, 1)].map(((size, group)) => heap.allocate(size, Group(group)))
+  for at in [0, 1] { heap.free(handles[at]) }
+  heap.set_lock_limit(2)
+  expect heap.store_together(edit sources, Group(4)) fails :lock_refused
+  expect sources == secrets_of_sizes([1000, 4096]) and heap.locked_pages() == 1
+
+  stored = heap.store_together(edit sources, Group(1))
+  expect stored.map(handle => address_of(heap, handle) / page_size) == [2, 0]
+}
