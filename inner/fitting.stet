@@ -5,6 +5,13 @@ part of secretheap
 
 // Fails unless values of these sizes can be made one by one.
 fn SecretHeap.check_room(self, sizes: [Size], group: Group) fails HeapError {
+  // With a lock to spare, the work for up to a page of secrets doesn't depend on the heap.
+  claim if succeeds {
+    if sizes.sum(size => footprint(size)) <= page_size and @vault.memory.spare_locks() > 0 {
+      cost.steps() <= 4 * sizes.size
+    }
+  }
+
   needed = sizes.sum(size => footprint(size))
   if needed > @free_bytes() { fail HeapError.allowance_used_up }
 
