@@ -198,6 +198,13 @@ Finding what's due, or a group's values, doesn't go through the others. bench/li
 100,000 values with lifetimes, reads each, frees 1,000 groups and sweeps up the rest in 0.07 s.
 25,000 calls of `store_together`, with four secrets each, and their sweep take 0.04 s.
 
-Close to a lock limit that's lower than the allowance, `store_together` may first have to try its
-placement on a copy of the heap's records, which has no secrets. With 2,048 pages, that takes from
-1 ms when they're empty to 85 ms when they hold a million values.
+If a call's secrets take a page or less in all, and there's a lock to spare, `store_together` takes
+about as long as storing them one by one, however large or full the heap is. Two kinds of call can
+still be slow, and only under a lock limit that's lower than the allowance:
+- any call when there's no lock to spare
+- one whose secrets take more than a page, if there are too few spare locks to give each secret
+  pages of its own
+
+Such a call looks through the pages for a run of locked ones that has the room. If there's none, it
+tries its placement on a copy of the heap's records, which has no secrets. With 2,048 pages, that
+takes from 1 ms when they're empty to 85 ms when they hold a million values.

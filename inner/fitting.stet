@@ -21,7 +21,9 @@ fn SecretHeap.check_room(self, sizes: [Size], group: Group) fails HeapError {
   if pages_over_limit <= 0 { return }
   if needed > @free_bytes() - pages_over_limit * page_size { fail HeapError.lock_refused }
 
-  // An empty page is filled from its start, so no value locks more pages than it's long.
+  // An empty page is filled from its start, and its group's next values join it while they fit. So
+  // a page of secrets locks one at most, and no value locks more pages than it's long.
+  if needed <= page_size and spare_locks > 0 { return }
   if sizes.sum(size => footprint(size).ceil_div(page_size)) <= spare_locks { return }
   if @has_locked_run_with_room(needed) { return }
 

@@ -203,3 +203,11 @@ test "with one spare lock, just over a page of secrets only fits if the first jo
   stored = heap.store_together(edit sources, Group(1))
   expect stored.map(handle => address_of(heap, handle) / page_size) == [2, 0]
 }
+
+test "one spare lock is enough for a page of secrets, counted with their rounding" {
+  var heap = SecretHeap(3), sources = secrets_of_sizes([1, 0, 2040, 2033])
+  _ = heap.allocate(page_size, Group(each(1, 2)))
+  heap.set_lock_limit(2)
+  expect_refusal(edit heap, [1, 0, 2040, 2041], :lock_refused)
+  expect heap.store_together(edit sources, Group(1)).size == 4 and heap.locked_pages() == 2
+}
