@@ -256,3 +256,45 @@ test "values slide on a page that the new one's group shares, or else on the roo
   code = heap.allocate(24, Group(group))
   expect page_of(heap, code) == if group == 9 { 1 } else { 2 }
 }
+
+fn allocate_each(edit heap: SecretHeap, sizes: [Int], group: Int) -> List<Handle> {
+  sizes.map(size => heap.allocate(size, Group(group)))
+}
+
+fn free_each_of(edit heap: SecretHeap, sizes: [Int]) {
+  for entry in heap.audit() {
+    if not entry.is_freed and sizes.has(heap.size_of(entry.handle)) { heap.free(entry.handle) }
+  }
+}
+
+test "a growing value takes a gap on the page that it shares, rather than on a roomier one" {
+  var heap = SecretHeap(2)
+  neighbors = allocate_each(edit heap, [8, 8, 600, 3480], group: 2)
+  strangers = allocate_each(edit heap, [2000, 2096], group: 3)
+  heap.free(neighbors[0])
+  code = heap.allocate(8, Group(1))
+  expect page_of(heap, code) == 0
+  free_each_of(edit heap, [600, 2000])
+
+  before = heap.audit().filter(entry => entry.group == Group(3))
+  heap.resize(code, 500)
+  expect page_of(heap, code) == 0
+  expect [neighbors[1], neighbors[3], strangers[1]].map(it => address_of(heap, it))
+    == [8, 616, page + 2000]
+  expect heap.audit().filter(entry => entry.group == Group(3)) == before
+}
+
+test "a growing value slides others on the page that it shares, rather than on a roomier one" {
+  var heap = SecretHeap(2)
+  neighbors = allocate_each(edit heap, [8, 8, 600, 8, 600, 2872], group: 2)
+  _ = allocate_each(edit heap, [1000, 8, 1000, 2088], group: 3)
+  heap.free(neighbors[0])
+  code = heap.allocate(8, Group(1))
+  expect page_of(heap, code) == 0
+  free_each_of(edit heap, [600, 1000])
+
+  before = heap.audit().filter(entry => entry.group == Group(3))
+  heap.resize(code, 1104)
+  expect address_of(heap, code) + 1104 <= page
+  expect heap.audit().filter(entry => entry.group == Group(3)) == before
+}
