@@ -362,9 +362,9 @@ fn Model.store(edit self, edit heap: SecretHeap, bytes: [u8], guest: Guest, limi
     return
   }
 
-  around = @surroundings(@live, guest)
+  around = @surroundings(guest, old_place: none)
   best_gaps = around.best_gaps(space_for(bytes.size))
-  best_runs = around.best_runs(space_for(bytes.size), old_place: none)
+  best_runs = around.best_runs(space_for(bytes.size))
   is_granted = @is_granted(edit heap, space_for(bytes.size), (edit it) => {
     handles.push(it.store(edit source, group, "", lifetime, uses))
   })
@@ -419,14 +419,14 @@ fn Model.resize(edit self, edit heap: SecretHeap, at: Size, size: Size) {
   handle = @live[at].handle
   was_used = @used_pages()
   extra = space_for(size) - space_for(@live[at].bytes.size)
-  around = @surroundings(@live.filter(it => it.handle != handle), @live[at].guest)
+  around = @surroundings(@live[at].guest, old_place: @live[at].area())
   best_gaps: List<Area> = if around.can_stay(@live[at].area(), space_for(size)) {
     [(@live[at].start, @live[at].start + space_for(size))]
   } else {
     around.best_gaps(space_for(size))
   }
 
-  best_runs = around.best_runs(space_for(size), old_place: @live[at].area())
+  best_runs = around.best_runs(space_for(size))
   if @is_granted(edit heap, extra, (edit it) => it.resize(handle, size)) {
     @check_place(heap, handle, size, best_gaps, best_runs)
     @follow_moves(heap, [])
@@ -443,11 +443,13 @@ fn Model.resize(edit self, edit heap: SecretHeap, at: Size, size: Size) {
   }
 }
 
-fn Model.surroundings(self, others: [Stored], guest: Guest) -> Surroundings {
+fn Model.surroundings(self, guest: Guest, old_place: Area?) -> Surroundings {
+  others = @live.filter(it => it.area() != old_place)
   Surroundings {
     neighbors: others.map(it => Neighbor { area: it.area(), is_stranger: it.guest != guest }),
     is_locked: @used_pages(),
     lock_limit: @lock_limit,
+    old_place,
   }
 }
 

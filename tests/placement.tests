@@ -10,7 +10,13 @@ pub type Area = (Int, Int)
 pub data Neighbor { area: Area, is_stranger: Bool }
 
 // Everything that decides where a value goes.
-pub data Surroundings { neighbors: List<Neighbor>, is_locked: List<Bool>, lock_limit: Int }
+pub data Surroundings {
+  neighbors: List<Neighbor>,
+  is_locked: List<Bool>,
+  lock_limit: Int,
+  // Where the value is now, if it's being resized. It isn't one of the neighbors.
+  old_place: Area?,
+}
 
 fn page_area(number: Int) -> Area { (number * page, (number + 1) * page) }
 
@@ -45,12 +51,11 @@ fn Surroundings.gaps_in_pages(self, space: Int) -> List<List<Area>> {
   for number, is_locked in @is_locked {
     if not is_locked and @is_locked.count(it => it) >= @lock_limit { continue }
     here = @neighbors.filter(neighbor => overlap(neighbor.area, page_area(number)))
-    strangers = here.count(neighbor => neighbor.is_stranger)
     rank = if here.is_empty() {
       1
-    } else if strangers == 0 {
+    } else if not @has_stranger(number) {
       0
-    } else if strangers < here.size {
+    } else if @has_group(number) {
       2
     } else {
       3
@@ -80,18 +85,24 @@ fn Surroundings.gaps_across_pages(self, space: Int) -> List<List<Area>> {
 
 // If there's no gap, values have to slide within one of these runs of pages. Of those that have
 // the room and can be locked, they have the fewest pages that other groups use, and then the fewest
-// pages. A run has all of a growing value's old place, or none of it.
-pub fn Surroundings.best_runs(self, space: Int, old_place: Area?) -> List<Area> {
-  var runs = List<((Int, Int), Area)>()
+// pages. Next come those that the group uses, and then the roomiest. A run has all of a growing
+// value's old place, or none of it.
+pub fn Surroundings.best_runs(self, space: Int) -> List<Area> {
+  var runs = List<((Int, Int, Bool, Int), Area)>()
   for first in 0..@is_locked.size {
     for last in first..@is_locked.size {
       run = (first * page, (last + 1) * page)
-      if old_place is some(place) and overlap(place, run) and not is_within(place, run) { continue }
-      if gaps(run, @neighbors.map(it => it.area), 1).sum(gap => gap.1 - gap.0) < space { continue }
+      if @old_place is some(place) and overlap(place, run) and not is_within(place, run) {
+        continue
+      }
+
+      if @free_bytes(run) < space { continue }
       pages = List.filled_by(last + 1 - first, n => first + n)
       to_lock = pages.count(number => not @is_locked[number])
       if to_lock > 0 and @is_locked.count(it => it) + to_lock > @lock_limit { continue }
-      runs.push(((pages.count(number => @has_stranger(number)), pages.size), run))
+      with_strangers = pages.count(number => @has_stranger(number))
+      is_new_to_group = not pages.any(number => @has_group(number))
+      runs.push(((with_strangers, pages.size, is_new_to_group, -@free_bytes(run)), run))
     }
   }
 
@@ -101,6 +112,15 @@ pub fn Surroundings.best_runs(self, space: Int, old_place: Area?) -> List<Area> 
 
 fn Surroundings.has_stranger(self, number: Int) -> Bool {
   @neighbors.any(it => it.is_stranger and overlap(it.area, page_area(number)))
+}
+
+fn Surroundings.has_group(self, number: Int) -> Bool {
+  @neighbors.any(it => not it.is_stranger and overlap(it.area, page_area(number)))
+    or (@old_place is some(place) and overlap(place, page_area(number)))
+}
+
+fn Surroundings.free_bytes(self, area: Area) -> Int {
+  gaps(area, @neighbors.map(it => it.area), 1).sum(gap => gap.1 - gap.0)
 }
 
 // Whether a value has room to grow to `space` bytes where it is, on the pages that it has.
