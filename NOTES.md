@@ -67,7 +67,8 @@ None.
 - The audit's times are in whole microseconds of the monotonic clock, so a quick access may add an
   opening and no time.
 - A value that grows stays where it is if there's room after it on its last page. Otherwise it's
-  placed like a new one, and a page that it had to itself counts as empty.
+  placed like a new one, and the pages that it's on count as ones that its group uses, both for a
+  gap and for a run to slide values in. For a gap, a page that it had to itself counts as empty.
 - If a `write`'s closure fails, the edits that it had made are kept.
 - A lifetime or a number of uses of zero or less is refused before any other error, even a bad
   handle's. That call still wipes what's due.

@@ -432,14 +432,14 @@ fn SecretHeap.fill_from(edit self, handle: Handle, edit source: [u8]) fails Heap
 }
 
 // Returns a free span on pages that are ready for a secret, or none if values have to move first.
-fn SecretHeap.find_place(edit self, size: Size, group: Group, spare_page: Size? = none) -> Span? {
+fn SecretHeap.find_place(edit self, size: Size, group: Group, old_place: Span? = none) -> Span? {
   claim if result is some(span) { span.size() == size } else { identical(@vault, old @vault) }
   claim @vault.memory.bytes == old @vault.memory.bytes
     and @vault.opened_only(old @vault, [], :closed)
   claim identical(@layout.occupancy, old @layout.occupancy)
 
   can_lock = @vault.memory.spare_locks() > 0
-  span = try @layout.choose(size, group, can_lock, spare_page)
+  span = try @layout.choose(size, group, can_lock, old_place)
   if @vault.guard(span) { span } else { none }
 }
 

@@ -84,13 +84,14 @@ pub fn Layout.starts_of(self, group: Group) -> List<Size> {
 }
 
 // The best free span for a value, or none if others have to move first. `can_lock` says whether the
-// system would lock one more page. `spare_page` is an empty one that's still locked.
+// system would lock one more page. A growing value has to have been removed from `old_place`, whose
+// pages are still locked, and count as its group's.
 pub fn Layout.choose(
   edit self,
   size: Size,
   group: Group,
   can_lock: Bool,
-  spare_page: Size? = none,
+  old_place: Span? = none,
 ) -> Span? {
   claim identical(@occupancy, old @occupancy)
   claim if result is some(span) { span.size() == size }
@@ -102,9 +103,12 @@ pub fn Layout.choose(
   }
 
   if @gap_with_group(size, group, must_be_alone: true) is some(gap) { return gap }
-  if spare_page is some(page) { return Span(page * page_size, size) }
+  if old_place is some(place) and @empty_page_in(place) is some(page) {
+    return Span(page * page_size, size)
+  }
+
   if can_lock and @empty_run(size) is some(gap) { return gap }
-  if @gap_with_group(size, group, must_be_alone: false) is some(gap) { return gap }
+  if @gap_on_shared_page(size, group, old_place) is some(gap) { return gap }
 
   // The roomiest page tends to have the least to expose.
   loop {
@@ -113,13 +117,13 @@ pub fn Layout.choose(
   }
 }
 
-pub fn Layout.empty_page_in(self, span: Span) -> Size? {
+fn Layout.empty_page_in(self, span: Span) -> Size? {
   page = try @empty_pages.first_from(span.first_page())
   if page <= span.last_page() { page } else { none }
 }
 
 // The pages in which values should slide to make room for one of this size, or none if the system
-// wouldn't lock any that have the room. A growing value has to have been removed from `old_place`.
+// wouldn't lock any that have the room. `old_place` is as for `choose`.
 pub fn Layout.where_to_slide(
   self,
   size: Size,
@@ -136,7 +140,9 @@ pub fn Layout.where_to_slide(
     free_bytes: @occupancy.free_in_page[page],
     unlocked_pages: Int(not memory.pages[page].is_locked),
     pages_with_strangers: Int(own_bytes[page] + @occupancy.free_in_page[page] < page_size),
-    pages_with_group: Int(own_bytes[page] > 0),
+    pages_with_group: Int(
+      own_bytes[page] > 0 or (old_place is some(place) and place.overlaps(Span.of_page(page)))
+    ),
   })
 }
 
@@ -149,6 +155,18 @@ fn Layout.gap_with_group(edit self, size: Size, group: Group, must_be_alone: Boo
   }
 
   none
+}
+
+// The last of the group's pages that has a gap, counting those of `old_place` among them.
+fn Layout.gap_on_shared_page(edit self, size: Size, group: Group, old_place: Span?) -> Span? {
+  found = @gap_with_group(size, group, must_be_alone: false)
+  place = old_place else return found
+  for page in reverse place.first_page()..=place.last_page() {
+    if found is some(gap) and gap.first_page() >= page { break }
+    if gap_in_page(@occupancy, edit @room, page, size) is some(gap) { return gap }
+  }
+
+  found
 }
 
 fn Layout.is_alone(self, share: Share) -> Bool {

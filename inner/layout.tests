@@ -52,3 +52,14 @@ test "a page that's passed over is still found for a value that just fits" {
   expect layout.put(page_size - 1000, 2) is none
   expect layout.put(page_size - 1008, 2) == 0
 }
+
+test "a growing value's page ranks as it would if another of the group's values were on it" {
+  var layout = Layout(2)
+  for page in 0..2 { layout.add(Span(page * page_size, 8), Group(9)) }
+  own = each(0, 1)
+  layout.add(Span((1 - own) * page_size + 8, 8), Group(1))
+  old_place = Span(own * page_size + 8, 8)
+  chosen = layout.choose(16, Group(1), can_lock: true, old_place)
+  layout.add(old_place, Group(1))
+  expect chosen?.first_page() == layout.put(16, 1)
+}

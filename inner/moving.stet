@@ -43,7 +43,7 @@ fn SecretHeap.grow(edit self, id: Id<Value>, needed: Size) fails HeapError {
 
   // The new place may overlap the old one, so a value needn't fit twice.
   @layout.remove(span, group)
-  place = @find_place(needed, group, spare_page: @layout.empty_page_in(span))
+  place = @find_place(needed, group, old_place: span)
   run = if place is none {
     @layout.where_to_slide(needed, group, @vault.memory, span)
   } else {
