@@ -318,3 +318,31 @@ test "a growing value slides others on the page that it shares, rather than on a
   expect address_of(heap, code) + 1104 <= page
   expect heap.audit().filter(entry => entry.group == Group(3)) == before
 }
+
+test "a new value goes on the roomiest page, even if a larger one had to pass over that" {
+  var heap = SecretHeap(3)
+  _ = allocate_each(edit heap, [1000, 8, 1000, 8, 1000, 1080], group: 1)
+  _ = allocate_each(edit heap, [504, 8, 504, 8, 504, 2568], group: 2)
+  _ = allocate_each(edit heap, [2496, 1600], group: 3)
+  free_each_of(edit heap, [1000, 504, 1600])
+  handles = [heap.allocate(1200, Group(4)), heap.allocate(8, Group(5))]
+  expect handles.map(handle => page_of(heap, handle)) == [2, 0]
+}
+
+test "the roomiest page has the most free bytes, and not the largest gap" {
+  var heap = SecretHeap(2)
+  _ = allocate_each(edit heap, [1000, 8, 1000, 8, 1000, 1080], group: 1)
+  _ = allocate_each(edit heap, [2000, 2096], group: 2)
+  free_each_of(edit heap, [1000, 2000])
+  larger = heap.allocate(1200, Group(3))
+  expect page_of(heap, larger) == 1
+  heap.free(larger)
+  code = heap.allocate(8, Group(4))
+  expect page_of(heap, code) == 0
+}
+
+test "of equally roomy pages, a new value goes on the lowest" {
+  var heap = SecretHeap(2)
+  handles = [1, 2, 3].map(group => heap.allocate(8, Group(group)))
+  expect handles.map(handle => page_of(heap, handle)) == [0, 1, 0]
+}
