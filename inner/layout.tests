@@ -1,3 +1,5 @@
+import random
+
 // Adds a value where the layout chooses, and returns its first page.
 fn Layout.put(edit self, size: Size, group: Int, can_lock: Bool = true) -> Size? {
   span = try @choose(size, Group(group), can_lock)
@@ -62,4 +64,29 @@ test "a growing value's page ranks as it would if another of the group's values 
   chosen = layout.choose(16, Group(1), can_lock: true, old_place)
   layout.add(old_place, Group(1))
   expect chosen?.first_page() == layout.put(16, 1)
+}
+
+// Each request is also put to a new layout that has the same values, and has been asked nothing.
+test "a place depends only on the values that are there, and not on earlier requests" (seed: u8) {
+  page_count = 6
+  var layout = Layout(page_count), rng = random.new(seed), values = List<(Span, Group)>()
+  for _ in 0..200 {
+    if not values.is_empty() and rng.below(5) < 2 {
+      (span, group) = values.swap_remove(rng.below(values.size))
+      layout.remove(span, group)
+      continue
+    }
+
+    var fresh = Layout(page_count)
+    for (span, group) in values { fresh.add(span, group) }
+    size = grain * (1 + rng.below([4, 128, 128, 600][rng.below(4)]))
+    group = Group(rng.below(30))
+    can_lock = rng.below(2) == 0
+    chosen = layout.choose(size, group, can_lock)
+    expect chosen == fresh.choose(size, group, can_lock)
+    if chosen is some(span) {
+      layout.add(span, group)
+      values.push((span, group))
+    }
+  }
 }

@@ -45,7 +45,7 @@ pub fn Surroundings.best_gaps(self, space: Int) -> List<Area> {
 }
 
 // The gaps on pages that only the value's group uses, then on empty ones, then on those that its
-// group shares, and then on the rest.
+// group shares, and then on the roomiest of the rest, or the lowest of those that tie.
 fn Surroundings.gaps_in_pages(self, space: Int) -> List<List<Area>> {
   var by_rank = List.filled(4, List<Area>())
   for number, is_locked in @is_locked {
@@ -64,6 +64,8 @@ fn Surroundings.gaps_in_pages(self, space: Int) -> List<List<Area>> {
     by_rank[rank].extend(gaps(page_area(number), here.map(neighbor => neighbor.area), space))
   }
 
+  roomiest = by_rank[3].map(whole_pages).min_by(area => (-@free_bytes(area), area.0))
+  by_rank[3].retain(gap => whole_pages(gap) == roomiest)
   by_rank
 }
 
