@@ -35,6 +35,8 @@ None.
     position, and once the call has succeeded, every source is all zeros.
 12. The values that one call stores with a lifetime all get the same deadline.
 13. Forgetting with a report never drops an entry unless that report shows the value as ended.
+14. Which page a new value goes on depends only on the values and locks that the heap has now, and
+    not on earlier requests.
 
 ## Other rules
 - Callers needn't close the heap. Dropping it frees no value, so they stay in the process's memory
@@ -59,6 +61,8 @@ None.
 - A new value of up to a page goes in the first of these that has a gap for it: a page that only its
   group uses, an empty page, a page that its group shares, and the roomiest other page. It may
   cross into another page only if none has a gap for it.
+- The roomiest page is the one with the most free bytes, of those that have a gap for the value. In
+  a tie it's the lowest.
 - A larger value takes a run of empty pages if there is one, or else a gap on pages that no other
   group uses, or else any gap.
 - Of equally good runs to slide values in, the heap takes one that the group already uses, and then

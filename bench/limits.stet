@@ -86,6 +86,25 @@ fn check_in_near_lock_limit(edit heap: SecretHeap, full_pages: Size) {
   _ = heap.free_all()
 }
 
+// Every other page is half free, but only in gaps of 32 bytes. The rest have one gap of 1,024.
+fn pass_over_roomy_pages(edit heap: SecretHeap) {
+  var to_free = List<Handle>()
+  for page in 0..heap.free_bytes() / page_size {
+    sizes: List<Size> = if page % 2 == 0 { List.filled(page_size / 32, 32) } else { [1024, 3072] }
+    for at, size in sizes {
+      handle = heap.allocate(size, Group(page))
+      if at % 2 == 0 { to_free.push(handle) }
+    }
+  }
+
+  for handle in to_free { heap.free(handle) }
+  for round in 0..250_000 {
+    for size in [1024 - round % 100 * 8, 8] { heap.free(heap.allocate(size, Group(-1))) }
+  }
+
+  _ = heap.free_all()
+}
+
 fn report_and_forget(edit heap: SecretHeap) {
   _ = fill(edit heap)
   check(heap.free_all() == value_count, "freeing everything")
@@ -109,6 +128,7 @@ fn main() {
   measure("renew five times and free all", (edit heap) => renew_and_free_all(edit heap))
   measure("use up in one read", (edit heap) => use_up_together(edit heap))
   measure("report and forget", (edit heap) => report_and_forget(edit heap), limit: 1s)
+  measure("pass over roomy pages", (edit heap) => pass_over_roomy_pages(edit heap))
   measure("check in four at a time", (edit heap) => {
     check_in_and_expire(edit heap, calls: value_count / 4, per_call: 4)
   })

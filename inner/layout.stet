@@ -4,7 +4,7 @@
 import bitset { BitSet }
 import ./memory { Memory }
 import ./occupancy { Occupancy, grain }
-import ./ranking { Ranking }
+import ./room { Room }
 import ./runs { Tally, best_run }
 import ./span { Span, page_size }
 
@@ -24,9 +24,9 @@ pub type Layout {
   pub readonly occupancy: Occupancy,
   empty_pages: BitSet,
 
-  // For a page in use, no gap is longer than its score, and it has at least that many bytes free.
-  // The score starts high, and a search that fails lowers it. An empty page scores 0.
-  room: Ranking,
+  // A page's gap limit may be too high, until a search there fails and measures its longest gap.
+  // That saves later searches, and changes none of their answers. An empty page's limit is 0.
+  room: Room,
   shares: Map<Group, List<Share>>,  // Each list is sorted by page.
 }
 
@@ -34,7 +34,7 @@ pub fn Layout.new(page_count: Size) -> Layout {
   Layout {
     occupancy: Occupancy(page_count),
     empty_pages: BitSet().complement(page_count),
-    room: Ranking(page_count),
+    room: Room(page_count),
     shares: Map(),
   }
 }
@@ -47,7 +47,7 @@ pub fn Layout.add(edit self, span: Span, group: Group) {
   for page in span.first_page()..=span.last_page() {
     free = @occupancy.free_in_page[page]
     was_empty = @empty_pages.remove(page)
-    @room.set(page, if was_empty { free } else { min(free, @room.score(page)) })
+    @room.set(page, free, gap_limit: if was_empty { page_size } else { @room.gap_limit(page) })
 
     at = shares.partition_point(share => share.page < page)
     if shares.get(at)?.page != page { shares.insert(at, Share { page }) }
@@ -62,9 +62,14 @@ pub fn Layout.remove(edit self, span: Span, group: Group) {
   @occupancy.mark_free(span)
   edit shares = @shares.get(group) else panic("the span was added with this group")
   for page in span.first_page()..=span.last_page() {
-    is_empty = @occupancy.is_page_empty(page)
-    if is_empty { @empty_pages.add(page) }
-    @room.set(page, if is_empty { 0 } else { @occupancy.free_in_page[page] })
+    var gap_limit = 0
+    if @occupancy.is_page_empty(page) {
+      @empty_pages.add(page)
+    } else {
+      gap_limit = max(@room.gap_limit(page), @occupancy.gap_at(max(span.start, page * page_size)))
+    }
+
+    @room.set(page, @occupancy.free_in_page[page], gap_limit)
 
     at = shares.partition_point(share => share.page < page)
     if page == span.first_page() { shares[at].flip_start(span.start) }
@@ -110,9 +115,9 @@ pub fn Layout.choose(
   if can_lock and @empty_run(size) is some(gap) { return gap }
   if @gap_on_shared_page(size, group, old_place) is some(gap) { return gap }
 
-  // The roomiest page tends to have the least to expose.
+  // The roomiest page has the least to expose.
   loop {
-    page = try @room.best(size)
+    page = try @room.roomiest(size)
     if gap_in_page(@occupancy, edit @room, page, size) is some(gap) { return gap }
   }
 }
@@ -149,7 +154,7 @@ pub fn Layout.where_to_slide(
 fn Layout.gap_with_group(edit self, size: Size, group: Group, must_be_alone: Bool) -> Span? {
   // Empty pages are used in order, so the last of a group's pages is the likeliest to have room.
   for share in reverse try @shares.get(group) {
-    if @room.score(share.page) < size { continue }
+    if not @room.may_fit(share.page, size) { continue }
     if must_be_alone and not @is_alone(share) { continue }
     if gap_in_page(@occupancy, edit @room, share.page, size) is some(gap) { return gap }
   }
@@ -190,9 +195,12 @@ fn Layout.gap_away_from_others(self, size: Size, group: Group) -> Span? {
   }
 }
 
-fn gap_in_page(occupancy: Occupancy, edit room: Ranking, page: Size, size: Size) -> Span? {
+fn gap_in_page(occupancy: Occupancy, edit room: Room, page: Size, size: Size) -> Span? {
   gap = occupancy.find_gap(size, Span.of_page(page))
-  if gap is none { room.set(page, size - grain) }
+  if gap is none {
+    room.set(page, occupancy.free_in_page[page], occupancy.longest_gap(page))
+  }
+
   gap
 }
 

@@ -135,6 +135,37 @@ pub fn Occupancy.find_gap(self, size: Size, area: Span) -> Span? {
   none
 }
 
+// The size of the free span that a free address is in, as far as that lies within its page.
+pub fn Occupancy.gap_at(self, at: Size) -> Size {
+  page = Span.of_page(at / page_size)
+  var start = at
+  while start > page.start {
+    last = start - grain
+    bits = @words[last / word_span] <<% (63 - last / grain % 64)
+    if bits != 0 {
+      start -= bits.leading_zeros() * grain
+      break
+    }
+
+    start = last / word_span * word_span
+  }
+
+  @next_taken(at, page.end) - start
+}
+
+// The size of the longest free span within a page.
+pub fn Occupancy.longest_gap(self, page: Size) -> Size {
+  Span { start, end } = Span.of_page(page)
+  var longest = 0, at = @next_free(start, end)
+  while at + longest < end {
+    taken = @next_taken(at, end)
+    longest = max(longest, taken - at)
+    at = @next_free(taken, end)
+  }
+
+  longest
+}
+
 // A span around `at` that has exactly `size` free bytes. It only reaches back from `at` if there
 // are too few between there and `limit`.
 pub fn Occupancy.window_with_room(self, at: Size, size: Size, limit: Size) -> Span {

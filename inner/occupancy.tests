@@ -22,6 +22,17 @@ test "it agrees with a list of flags" (steps: List<(Grain, Length)>, wanted: Len
   free_in_page = is_taken.chunks(page_size / grain).map(page => page.count(x => not x) * grain)
   expect occupancy.free_in_page == free_in_page and occupancy.free_bytes == free_in_page.sum()
   for page, free in free_in_page { expect occupancy.is_page_empty(page) == (free == page_size) }
+  for page, flags in is_taken.chunks(page_size / grain).list() {
+    expect occupancy.longest_gap(page) == flags.split_where(x => x).map(it => it.size * grain).max()
+  }
+
+  if not is_taken[from] {
+    grains_per_page = page_size / grain
+    var first = from, end = from + 1
+    while first % grains_per_page > 0 and not is_taken[first - 1] { first -= 1 }
+    while end % grains_per_page > 0 and not is_taken[end] { end += 1 }
+    expect occupancy.gap_at(from * grain) == (end - first) * grain
+  }
 
   var expected: Span? = none
   for first in reverse from..grain_count - wanted + 1 {

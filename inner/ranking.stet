@@ -1,19 +1,17 @@
-// Finds the page with the highest score, in a tournament tree.
+// Keeps a row of scores in a tournament tree, to find the highest from any position on.
 
-// Node n has the higher of nodes 2n and 2n + 1, and the second half of the nodes are the pages.
+// Node n has the higher of nodes 2n and 2n + 1, and the second half of the nodes are the scores.
 pub type Ranking { nodes: List<Size> }
 
 // Every score starts at 0.
-pub fn Ranking.new(page_count: Size) -> Ranking {
+pub fn Ranking.new(count: Size) -> Ranking {
   var leaves = 1
-  while leaves < page_count { leaves *= 2 }
+  while leaves < count { leaves *= 2 }
   Ranking { nodes: List.filled(2 * leaves, 0) }
 }
 
-pub fn Ranking.score(self, page: Size) -> Size { @nodes[@nodes.size / 2 + page] }
-
-pub fn Ranking.set(edit self, page: Size, score: Size) {
-  var node = @nodes.size / 2 + page, highest = score
+pub fn Ranking.set(edit self, position: Size, score: Size) {
+  var node = @nodes.size / 2 + position, highest = score
   while @nodes[node] != highest {
     @nodes[node] = highest
     if node == 1 { break }
@@ -22,14 +20,13 @@ pub fn Ranking.set(edit self, page: Size, score: Size) {
   }
 }
 
-// The first page with the highest score, if that's at least `least`.
-pub fn Ranking.best(self, least: Size) -> Size? {
-  if @nodes[1] < least { return none }
-  leaves = @nodes.size / 2
-  var node = 1
-  while node < leaves {
-    node = 2 * node + Int(@nodes[2 * node] < @nodes[2 * node + 1])
+// The highest score at this position or a later one.
+pub fn Ranking.highest_from(self, position: Size) -> Size {
+  var node = @nodes.size / 2 + position, highest = @nodes[node]
+  while node > 1 {
+    if node % 2 == 0 { highest = max(highest, @nodes[node + 1]) }
+    node /= 2
   }
 
-  node - leaves
+  highest
 }
