@@ -102,11 +102,14 @@ up to you:
 - **A lifetime may not count time while the machine is suspended,** since the monotonic clock can
   stop then. A code with a minute left at night may still have that minute in the morning. If that
   matters, free your values before the machine sleeps, or as it wakes.
-- A `store` that fails leaves the secret in `source`, so that you can try again.
+- **A refused secret stays in ordinary memory.** A `store` or `store_together` that fails leaves its
+  sources as they were, so that you can try again. If you give up, their bytes can stay in the
+  process's memory even after your function returns. So put `must wipe memory` at the top of main's
+  file, which zeroes memory as it's freed.
 - `store_together` wipes the list that you pass. Writing `[door, wifi]` copies those variables if
   you use them again, and they then keep their secrets. So read each secret straight into the list.
 - Dropping the heap wipes nothing by itself, and a failure can drop it before you free your values.
-  So put `must wipe memory` at the top of main's file, which zeroes memory as it's freed.
+  So use `must wipe memory` for this too.
 
 demo/main.stet is a longer example. Your tests can inspect the raw region with the helpers in
 secretheap.fakes.

@@ -116,7 +116,8 @@ pub fn SecretHeap.new(allowance_pages: Size) -> SecretHeap uses Random {
 // How much of the allowance a value of this size takes.
 pub fn footprint(size: Size) -> Size { max(size, 1).round_up(grain) }
 
-// Moves a secret into the heap, and wipes `source`. If this fails, `source` is left as it was.
+// Moves a secret into the heap, and wipes `source`. If this fails, `source` is left as it was, in
+// ordinary memory, which is only zeroed as it's freed if the program says `must wipe memory`.
 // The label is for the audit. It's kept in ordinary memory, so put nothing secret in it.
 // The value ends `lifetime` after this call began, or with the last of its `uses`, if it has those.
 pub fn SecretHeap.store(

@@ -41,6 +41,8 @@ TOGETHER = "_ = heap.store_together(edit both, Group(1))"
 WRITE = "code = heap.allocate(2048, Group(1)); heap.write(code, (edit bytes) => fill(edit bytes))"
 EXPIRE = "heap.renew(code, 1us); _ = tasks.sleep(2ms); heap.sweep()"
 NEIGHBOR = "_ = heap.allocate(8, Group(1))"
+REFUSE = "heap.set_lock_limit(0); _ = heap.store(edit typed, Group(1)) catch _ { return 0 }"
+REFUSE_BOTH = f"heap.set_lock_limit(0); {TOGETHER} catch _ {{ return 0 }}"
 
 # Each has a name, its steps, and whether the secret should be found. The first shows that it can be.
 # There's one for each kind of wipe, as a program of its own, since a lone call gets inlined.
@@ -56,6 +58,15 @@ CASES = [
     ("a value that expired", f"{WRITE}; {NEIGHBOR}; {EXPIRE}", False),
     ("a value that was used up", WRITE.replace("Group(1)", "Group(1), uses: 1"), False),
     ("a group that was freed", f"{WRITE}; _ = heap.free_group(Group(1))", False),
+    ("a list that was refused", f"{LIST}; {REFUSE}", True),
+]
+
+# README.md advises `must wipe memory` for what the heap doesn't wipe, so none of these may be found.
+DROPPED = [
+    ("a heap that was dropped", WRITE),
+    ("an array that was refused", f"{ARRAY}; {REFUSE}"),
+    ("a list that was refused", f"{LIST}; {REFUSE}"),
+    ("lists that were refused together", f"{LISTS}; {REFUSE_BOTH}"),
 ]
 
 
@@ -93,6 +104,7 @@ if not os.path.exists("/proc/self/mem"):
 
 os.makedirs("tmp", exist_ok=True)
 wrong = [name for name, steps, expected in CASES if leaves_secret(steps) != expected]
-if leaves_secret(WRITE, top="must wipe memory"):
-    wrong.append("a heap that was dropped under `must wipe memory`")
+for name, steps in DROPPED:
+    if leaves_secret(steps, top="must wipe memory"):
+        wrong.append(f"{name} under `must wipe memory`")
 sys.exit(f"Wrong about whether the secret is in memory: {', '.join(wrong)}" if wrong else 0)
