@@ -146,6 +146,8 @@ secretheap.fakes.
 - **Forgetting with a report drops just the entries that it shows as ended,** and leaves the others
   as they were. That a value gets its entry as it ends, and that no other call drops one, is only
   tested.
+- **Finding that up to a page of secrets fits takes at most four steps for each,** if there's a lock
+  to spare, whatever is in the heap. The time of the whole `store_together` is only tested.
 - **Swap space and crash dumps get only zeros** between calls, and a page is all zeros at the moment
   that it's unlocked.
 - **A refused `store`, `store_together`, `allocate` or `resize`** changes no value, no source, no
@@ -169,7 +171,7 @@ The proofs stop here:
 - They're about the simulated region, and not the process's own memory.
 
 ## What's only tested
-- Placement, and that a request is granted whenever it fits.
+- Placement, that no earlier request affects it, and that a request is granted whenever it fits.
 - That `free_group` finds all of the group's values, and the counts that it and `free_all` return.
 - `time_to_next_deadline`, and what the audit says of a value's label, how it ended and how late.
 - The openings and times in each value's audit entry. For a value that moves, the model only checks
@@ -183,8 +185,9 @@ The proofs stop here:
 tests/model.tests runs the heap beside a plain list. After each step it compares every byte of the
 region, each page's lock and openings, and where the value went. test/misuse.sh checks that copying
 or printing the heap, or keeping lent bytes, doesn't compile. test/leftovers.py searches a built
-program's real memory for what should have been wiped. test/scale.sh times limits, check-ins and
-checkouts among 100,000 values. Run those three with `stet test --scripts`.
+program's real memory for what should have been wiped, by the heap or by `must wipe memory`.
+test/scale.sh times limits, placement, check-ins, checkouts and forgetting among 100,000 values. Run
+those three with `stet test --scripts`.
 
 ## Speed
 bench/main.stet stores and frees values of 4 to 64 bytes. These times are from one x86-64 machine.
