@@ -146,8 +146,8 @@ secretheap.fakes.
 - **Forgetting with a report drops just the entries that it shows as ended,** and leaves the others
   as they were. That a value gets its entry as it ends, and that no other call drops one, is only
   tested.
-- **Finding that up to a page of secrets fits takes at most four steps for each,** if there's a lock
-  to spare, whatever is in the heap. The time of the whole `store_together` is only tested.
+- **Up to a page of secrets is never tried on a copy of the heap's records,** if there's a lock to
+  spare. How long `store_together` takes is only tested.
 - **Swap space and crash dumps get only zeros** between calls, and a page is all zeros at the moment
   that it's unlocked.
 - **A refused `store`, `store_together`, `allocate` or `resize`** changes no value, no source, no
@@ -186,8 +186,9 @@ tests/model.tests runs the heap beside a plain list. After each step it compares
 region, each page's lock and openings, and where the value went. test/misuse.sh checks that copying
 or printing the heap, or keeping lent bytes, doesn't compile. test/leftovers.py searches a built
 program's real memory for what should have been wiped, by the heap or by `must wipe memory`.
-test/scale.sh times limits, placement, check-ins, checkouts and forgetting among 100,000 values. Run
-those three with `stet test --scripts`.
+test/scale.sh times limits, placement, check-ins, checkouts and forgetting among 100,000 values, and
+compares check-ins near a lock limit with storing one by one. Run those three with
+`stet test --scripts`.
 
 ## Speed
 bench/main.stet stores and frees values of 4 to 64 bytes. These times are from one x86-64 machine.

@@ -7,7 +7,6 @@ pub module
 part inner/auditing, inner/ending, inner/fitting, inner/lending, inner/moving, inner/rules
 
 import clock { random_id }
-import cost
 import idmap { Id, IdMap }
 import ./inner/deadlines { Deadlines, Instant, current_instant }
 import ./inner/exposure { Meter, Meters }

@@ -5,11 +5,9 @@ part of secretheap
 
 // Fails unless values of these sizes can be made one by one.
 fn SecretHeap.check_room(self, sizes: [Size], group: Group) fails HeapError {
-  // With a lock to spare, the work for up to a page of secrets doesn't depend on the heap.
-  claim if succeeds {
-    if sizes.sum(size => footprint(size)) <= page_size and @vault.memory.spare_locks() > 0 {
-      cost.steps() <= 4 * sizes.size
-    }
+  // With a lock to spare, up to a page of secrets needs no search of the pages, and no trial.
+  claim if sizes.sum(size => footprint(size)) <= page_size and @vault.memory.spare_locks() > 0 {
+    SecretHeap.has_locked_run_with_room never called and SecretHeap.blank_copy never called
   }
 
   needed = sizes.sum(size => footprint(size))
