@@ -1,4 +1,5 @@
 import secretheap { Group, HeapError, SecretHeap, page_size, raw_region }
+import ./helpers { exposed_openings }
 
 test "freeing a group finds its values wherever they have moved, and leaves the others" {
   var heap = SecretHeap(3)
@@ -33,4 +34,12 @@ test "freeing everything leaves nothing, and the heap can still be used" {
   expect raw_region(heap).all(byte => byte == 0)
   _ = heap.allocate(2 * page_size, Group(1))
   for handle in handles { expect heap.size_of(handle) fails HeapError.already_freed }
+}
+
+test "a group's values are wiped by address, and not by age" {
+  var heap = SecretHeap(1)
+  handles = List.filled_by(3, _ => heap.allocate(8, Group(1)))
+  heap.free(handles[0])
+  _ = heap.allocate(8, Group(1))
+  expect heap.free_group(Group(1)) == 3 and exposed_openings(heap) == [1, 3, 4, 1]
 }

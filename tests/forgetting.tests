@@ -1,5 +1,5 @@
 import secretheap { Group, Handle, SecretHeap }
-import ./helpers { ManualClock, holds }
+import ./helpers { ManualClock, endings, holds }
 
 with Clock = ManualClock {}
 
@@ -46,4 +46,18 @@ test "a report that's repeated, empty or another heap's drops nothing more" {
 
   heap.forget_freed()
   expect labels(heap) == ["c"]
+}
+
+test "part of a report drops only its own entries, and forgetting wipes nothing that's due" {
+  var heap = SecretHeap(2)
+  a = heap.allocate(8, Group(1), "a")
+  b = heap.allocate(8, Group(2), "b")
+  _ = heap.allocate(8, Group(1), "c", lifetime: 5s)
+  for handle in [b, a] { heap.free(handle) }
+  Clock.time = 8s
+  heap.forget_freed(heap.audit().filter(entry => entry.group == Group(1)))
+  expect labels(heap) == ["b", "c"] and endings(heap) == [:freed, none]
+
+  expect heap.read_together([], all => all.size) == 0
+  expect endings(heap) == [:freed, :expired(3s)] and heap.locked_pages() == 0
 }

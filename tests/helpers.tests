@@ -34,3 +34,8 @@ pub fn contents(heap: SecretHeap) -> Text {
 }
 
 pub fn endings(heap: SecretHeap) -> List<Ending?> { heap.audit().map(entry => entry.ending) }
+
+// How many openings each value in the audit was exposed in.
+pub fn exposed_openings(heap: SecretHeap) -> List<Int> {
+  heap.audit().map(entry => entry.exposed.openings)
+}

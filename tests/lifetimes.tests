@@ -1,5 +1,5 @@
 import secretheap { Group, HeapError, SecretHeap, address_of, page_size }
-import ./helpers { ManualClock, contents, endings, holds, keep }
+import ./helpers { ManualClock, contents, endings, exposed_openings, holds, keep }
 
 with Clock = ManualClock {}
 
@@ -167,4 +167,13 @@ test "a renewal for zero or less is refused first, and only wipes what's due" {
   Clock.time = 1s
   expect heap.renew([due, live, theirs][each(0..3)], each(0s, -1s)) fails :limit_not_positive
   expect contents(heap) == "hunter22" and heap.time_to_next_deadline() == 2s
+}
+
+test "due values are wiped by deadline, and then in the order that those were set" {
+  var heap = SecretHeap(1)
+  handles = [10s, 5s, 10s].map(lifetime => heap.allocate(8, Group(1), lifetime: lifetime))
+  heap.renew(handles[0], 10s)
+  Clock.time = 10s
+  expect heap.sweep() == 3 and exposed_openings(heap) == [3, 1, 2]
+  expect endings(heap) == [:expired(0s), :expired(5s), :expired(0s)]
 }

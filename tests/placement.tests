@@ -1,6 +1,7 @@
 // Says where a value may go (rule 7 in NOTES.md), by looking at where all the others are.
 
-import secretheap { Group, Handle, SecretHeap, address_of }
+import secretheap { Group, Handle, HeapError, SecretHeap, address_of, is_page_locked }
+import ./helpers { exposed_openings }
 
 const page = 4096
 
@@ -347,4 +348,45 @@ test "of equally roomy pages, a new value goes on the lowest" {
   var heap = SecretHeap(2)
   handles = [1, 2, 3].map(group => heap.allocate(8, Group(group)))
   expect handles.map(handle => page_of(heap, handle)) == [0, 1, 0]
+}
+
+test "pages that are locked already can still be used under a lock limit of 0" {
+  var heap = SecretHeap(3)
+  handles = [1, 2].map(group => heap.allocate(8, Group(group)))
+  heap.set_lock_limit(0)
+  for handle in handles { expect heap.read(handle, bytes => bytes.size) == 8 }
+  third = heap.allocate(8, Group(3))
+  expect page_of(heap, third) == 0 and heap.locked_pages() == 2
+
+  heap.free(handles[1])
+  expect heap.locked_pages() == 1
+  expect heap.allocate(4088, Group(4)) fails HeapError.lock_refused
+  fourth = heap.allocate(4080, Group(4))
+  expect page_of(heap, fourth) == 0
+}
+
+test "a value of over a page is refused if no two neighboring pages can be locked" {
+  var heap = SecretHeap(8)
+  handles = List.filled_by(7, n => heap.allocate(8, Group(n + 1)))
+  for n in [1, 3, 5] { heap.free(handles[n]) }
+  heap.set_lock_limit(4)
+  expect heap.allocate(4097, Group(8)) fails HeapError.lock_refused
+  expect heap.resize(handles[0], 4097) fails HeapError.lock_refused
+  heap.resize(handles[0], 4096)
+
+  heap.set_lock_limit(5)
+  heap.resize(handles[0], 4097)
+  expect page_of(heap, handles[0]) == 0 and is_page_locked(heap, 1)
+  for n in [2, 4, 6] { expect address_of(heap, handles[n]) == n * page }
+}
+
+test "only the values between the gaps slide, which exposes their page but not the new value" {
+  var heap = SecretHeap(1)
+  handles = allocate_each(edit heap, [8, 8, 8, 8, 4064], group: 1)
+  for n in [0, 2] { heap.free(handles[n]) }
+  expect exposed_openings(heap) == [1, 2, 2, 2, 2]
+  code = heap.allocate(16, Group(1))
+  expect [code, handles[1], handles[3], handles[4]].map(it => address_of(heap, it))
+    == [0, 16, 24, 32]
+  expect exposed_openings(heap) == [1, 3, 2, 3, 3, 0]
 }

@@ -1,5 +1,5 @@
 import secretheap { Exposure, Group, HeapError, SecretHeap, has_open_page }
-import ./helpers { ManualClock, contents, endings, holds, keep }
+import ./helpers { ManualClock, contents, endings, exposed_openings, holds, keep }
 
 with Clock = ManualClock {}
 
@@ -85,4 +85,25 @@ test "a value doesn't inherit the limits of the one whose place it takes" {
   code = keep(edit heap, "902210")
   Clock.time = 1s
   expect holds(edit heap, code, "902210") and holds(edit heap, code, "902210")
+}
+
+test "used-up values are wiped in the order that they were named" {
+  var heap = SecretHeap(1)
+  handles = List.filled_by(3, _ => heap.allocate(8, Group(1), uses: 1))
+  heap.read_together([2, 0, 1, 2].map(at => handles[at]), _ => {})
+  expect endings(heap) == [:used_up, :used_up, :used_up] and heap.locked_pages() == 0
+  expect heap.audit().map(entry => entry.accessed.openings) == [1, 1, 1]
+  expect exposed_openings(heap) == [3, 4, 2]
+}
+
+test "a write that fails keeps its edits, and takes a use" {
+  var heap = SecretHeap(1)
+  code = keep(edit heap, "4711", uses: 2)
+  expect heap.write(code, (edit bytes) => {
+    bytes[0] = '9'
+    fail Interrupted {}
+  }) fails Interrupted {}
+
+  expect holds(edit heap, code, "9711") and endings(heap) == [:used_up]
+  expect heap.audit()[0].accessed.openings == 3 and exposed_openings(heap) == [4]
 }
