@@ -1,4 +1,4 @@
-data Interrupted {}
+import /tests/helpers { Interrupted }
 
 const code_span = Span { start: page_size - 2, end: page_size + 2 }
 

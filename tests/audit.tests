@@ -1,7 +1,6 @@
 import secretheap { Exposure, Group, Handle, SecretHeap, page_size }
 import tasks
-
-data Interrupted {}
+import ./helpers { Interrupted, ManualClock }
 
 fn hold_open(edit heap: SecretHeap, handles: [Handle], time: Duration) {
   heap.read_together(handles, _ => { _ = tasks.sleep(time) })
@@ -49,9 +48,6 @@ test "a value isn't charged for what happened before it came or after it left" {
   hold_open(edit heap, [second], 100ms)
   expect exposed_times(heap) == [11ms, 110ms]
   expect heap.audit().map(entry => entry.is_freed) == [true, false]
-
-  heap.forget_freed()
-  expect heap.audit().map(entry => entry.handle) == [second]
 }
 
 test "a long value is exposed once by an access that opens both of its ends" {
@@ -67,18 +63,8 @@ test "a long value is exposed once by an access that opens both of its ends" {
 }
 
 // Time passes whenever it's read, so even the heap's own work takes some.
-type TickingClock { ticks: Int = 0 }
-
-TickingClock is Clock {
-  forward now, monotonic_micros
-
-  fn monotonic(edit self) -> MonotonicTime {
-    @ticks += 1
-    MonotonicTime.distant_past() + @ticks * 1us
-  }
-}
-
-test "moving, shrinking and wiping a value count as exposure" with Clock = TickingClock {} {
+test "moving, shrinking and wiping a value count as exposure"
+    with Clock = ManualClock { tick: 1us } {
   var heap = SecretHeap(1)
   code = heap.allocate(8, Group(1))
   _ = heap.allocate(8, Group(1))
@@ -90,13 +76,10 @@ test "moving, shrinking and wiping a value count as exposure" with Clock = Ticki
   }
 }
 
-test "the audit lists values oldest first, and forgets all the freed ones when it's told to" {
+test "the audit lists values oldest first, whether or not they have ended" {
   var heap = SecretHeap(1)
   handles = List.filled_by(5, _ => heap.allocate(4, Group(1)))
   for n in [3, 0] { heap.free(handles[n]) }
   newest = heap.allocate(4, Group(1))
   expect heap.audit().map(entry => entry.handle) == handles + [newest]
-
-  heap.forget_freed()
-  expect heap.audit().map(entry => entry.handle) == [handles[1], handles[2], handles[4], newest]
 }

@@ -1,5 +1,5 @@
 import secretheap { Group, HeapError, SecretHeap, page_size, raw_region }
-import ./helpers { exposed_openings }
+import ./helpers { bytes_present, exposed_openings }
 
 test "freeing a group finds its values wherever they have moved, and leaves the others" {
   var heap = SecretHeap(3)
@@ -12,7 +12,7 @@ test "freeing a group finds its values wherever they have moved, and leaves the 
   expect heap.free_group(Group(1)) == 2 and heap.free_group(Group(1)) == 0
   expect heap.free_group(Group(3)) == 0
   expect heap.size_of(grown) fails HeapError.already_freed
-  expect raw_region(heap).count(byte => byte != 0) == 8 and heap.locked_pages() == 1
+  expect bytes_present(heap) == 8 and heap.locked_pages() == 1
   expect heap.read(stranger, bytes => copy bytes) == List.filled(8, u8(7))
 }
 

@@ -1,9 +1,7 @@
 import secretheap { Group, Handle, SecretHeap }
-import ./helpers { ManualClock, endings, holds }
+import ./helpers { ManualClock, endings, holds, labels }
 
 with Clock = ManualClock {}
-
-fn labels(heap: SecretHeap) -> List<Text> { heap.audit().map(entry => entry.label) }
 
 fn allocate_three(edit heap: SecretHeap) -> List<Handle> {
   ["a", "b", "c"].map(label => heap.allocate(8, Group(1), label))
@@ -60,4 +58,25 @@ test "part of a report drops only its own entries, and forgetting wipes nothing 
 
   expect heap.read_together([], all => all.size) == 0
   expect endings(heap) == [:freed, :expired(3s)] and heap.locked_pages() == 0
+}
+
+test "forgetting with no report drops all the ended values, and keeps the rest in order" {
+  var heap = SecretHeap(1)
+  handles = List.filled_by(5, _ => heap.allocate(4, Group(1)))
+  for n in [3, 0] { heap.free(handles[n]) }
+  newest = heap.allocate(4, Group(1))
+  heap.forget_freed()
+  expect heap.audit().map(entry => entry.handle) == [handles[1], handles[2], handles[4], newest]
+}
+
+test "forgetting with no report drops a value that was exposed, and keeps its neighbor" {
+  var heap = SecretHeap(1)
+  handles = List.filled_by(2, _ => heap.allocate(4, Group(1)))
+  for handle in handles {
+    heap.read(handle, _ => { Clock.time += 1ms })
+  }
+
+  heap.free(handles[0])
+  heap.forget_freed()
+  expect heap.audit().map(entry => entry.handle) == [handles[1]]
 }

@@ -1,4 +1,9 @@
-import secretheap { Ending, Group, Handle, SecretHeap, raw_region }
+// What the plain tests share.
+
+import secretheap { Ending, Group, Handle, SecretHeap, address_of, page_size, raw_region }
+
+// A failure for a test's closure to fail with.
+pub data Interrupted {}
 
 // It starts at 0 s. It moves when a test sets `time`, and by `tick` after each reading.
 pub shared type ManualClock { pub time: Duration = 0s, pub tick: Duration = 0s }
@@ -32,6 +37,13 @@ pub fn holds(edit heap: SecretHeap, handle: Handle, text: Str) -> Bool {
 pub fn contents(heap: SecretHeap) -> Text {
   raw_region(heap).filter(byte => byte != 0).utf8_lossy()
 }
+
+pub fn bytes_present(heap: SecretHeap) -> Int { raw_region(heap).count(byte => byte != 0) }
+
+// The page where the value starts.
+pub fn page_of(heap: SecretHeap, handle: Handle) -> Int { address_of(heap, handle) / page_size }
+
+pub fn labels(heap: SecretHeap) -> List<Text> { heap.audit().map(entry => entry.label) }
 
 pub fn endings(heap: SecretHeap) -> List<Ending?> { heap.audit().map(entry => entry.ending) }
 

@@ -1,7 +1,7 @@
 // Says where a value may go (rule 7 in NOTES.md), by looking at where all the others are.
 
 import secretheap { Group, Handle, HeapError, SecretHeap, address_of, is_page_locked }
-import ./helpers { exposed_openings }
+import ./helpers { exposed_openings, page_of }
 
 const page = 4096
 
@@ -131,8 +131,6 @@ pub fn Surroundings.can_stay(self, area: Area, space: Int) -> Bool {
   grown = (area.0, area.0 + space)
   grown.1 <= area.1.round_up(page) and not @neighbors.any(other => overlap(other.area, grown))
 }
-
-fn page_of(heap: SecretHeap, handle: Handle) -> Int { address_of(heap, handle) / page }
 
 test "a value that has room after it grows there, without being exposed" {
   var heap = SecretHeap(2)

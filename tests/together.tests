@@ -1,6 +1,6 @@
 import secretheap { Group, Handle, HeapError, SecretHeap, page_size }
-import secretheap { address_of, page_openings, raw_region }
-import ./helpers { ManualClock, contents, endings, holds, keep }
+import secretheap { page_openings, raw_region }
+import ./helpers { ManualClock, contents, endings, exposed_openings, holds, keep, labels, page_of }
 
 with Clock = ManualClock {}
 
@@ -10,8 +10,6 @@ fn secrets(texts: [Str]) -> List<List<u8>> { texts.map(text => copy text.bytes) 
 fn secrets_of_sizes(sizes: [Int]) -> List<List<u8>> {
   List.filled_by(sizes.size, at => List.filled(sizes[at], u8('a') + u8(at)))
 }
-
-fn labels(heap: SecretHeap) -> List<Text> { heap.audit().map(entry => entry.label) }
 
 fn expect_refusal(edit heap: SecretHeap, sizes: [Int], refusal: HeapError) {
   var sources = secrets_of_sizes(sizes)
@@ -32,7 +30,7 @@ test "a booking's secrets are stored in one call, which wipes each source" {
   expect labels(heap) == ["door", "wifi", "safe"]
   expect heap.audit().map(entry => entry.handle) == handles
   expect heap.audit().map(entry => entry.accessed.openings) == [1, 1, 1]
-  expect heap.audit().map(entry => entry.exposed.openings) == [3, 2, 1]
+  expect exposed_openings(heap) == [3, 2, 1]
   for at, text in texts { expect holds(edit heap, handles[at], text) }
 }
 
@@ -73,7 +71,7 @@ test "the secrets join their group's page, and expose no other group" {
   _ = keep(edit heap, "902210", group: 2)
   stranger = heap.audit()[1]
   for handle in heap.store_together(edit sources, Group(1)) {
-    expect address_of(heap, handle) / page_size == address_of(heap, code) / page_size
+    expect page_of(heap, handle) == page_of(heap, code)
   }
 
   expect heap.locked_pages() == 2 and heap.audit()[1] == stranger
@@ -170,7 +168,7 @@ test "no value slides for the first secret, if a later one is refused a lock" {
 test "secrets that fit one by one under a lock limit are stored, even if values have to slide" {
   var heap = heap_with_scattered_room(), sources = secrets_of_sizes([24, 24])
   handles = heap.store_together(edit sources, Group(1))
-  expect handles.map(handle => address_of(heap, handle) / page_size) == [0, 2]
+  expect handles.map(handle => page_of(heap, handle)) == [0, 2]
   expect holds(edit heap, handles[0], "a".repeat(24))
   expect holds(edit heap, handles[1], "b".repeat(24))
 }
@@ -201,7 +199,7 @@ test "with one spare lock, just over a page of secrets only fits if the first jo
   expect sources == secrets_of_sizes([1000, 4096]) and heap.locked_pages() == 1
 
   stored = heap.store_together(edit sources, Group(1))
-  expect stored.map(handle => address_of(heap, handle) / page_size) == [2, 0]
+  expect stored.map(handle => page_of(heap, handle)) == [2, 0]
 }
 
 test "one spare lock is enough for a page of secrets, counted with their rounding" {

@@ -1,9 +1,7 @@
 import secretheap { Exposure, Group, HeapError, SecretHeap, has_open_page }
-import ./helpers { ManualClock, contents, endings, exposed_openings, holds, keep }
+import ./helpers { Interrupted, ManualClock, contents, endings, exposed_openings, holds, keep }
 
 with Clock = ManualClock {}
-
-data Interrupted {}
 
 test "each access that's granted takes one use, and the last one wipes the value" {
   var heap = SecretHeap(2)
