@@ -6,9 +6,9 @@ import secretheap {
   address_of, duplicate, has_open_page, is_page_locked, page_openings, raw_region,
 }
 import tasks
-import ./placement { Area, Neighbor, Surroundings, is_within }
+import ./model/geometry { Area, Pages, page, space_for }
+import ./model/places { Neighbor, Surroundings }
 
-const page = 4096
 const page_count = 4
 
 // Door codes, keys, and values that need a page or more.
@@ -54,8 +54,12 @@ data Stored {
 // An audit, and the values that had ended when it was taken.
 data Report { entries: List<AuditEntry>, ended: List<Handle> }
 
-// The first and last page of some bytes.
-type Pages = (Int, Int)
+// Why pages are opened. In these tests, only a read takes any time.
+type Opening = to_read(Duration) | to_write
+
+fn Opening.time(self) -> Duration {
+  if self is :to_read(time) { time } else { 0s }
+}
 
 type Model {
   live: List<Stored> = [],
@@ -82,57 +86,48 @@ fn Limits.are_refused(self) -> Bool {
   (@lifetime is some(seconds) and seconds <= 0) or (@uses is some(count) and count <= 0)
 }
 
-fn space_for(size: Int) -> Int {
-  if size == 0 { 8 } else { (size + 7) / 8 * 8 }
-}
-
 // It has no zeros, so any byte that's left behind shows, and it isn't uniform, so a shift does.
 fn secret_bytes(size: Size, salt: Int) -> List<u8> {
   pattern = List.filled_by(251, i => u8(1 + (i + salt) % 255))
   copy pattern.repeat(size / 251 + 1)[..size]
 }
 
-fn pages_of(start: Int, space: Int) -> Pages { (start / page, (start + space - 1) / page) }
+fn Stored.area(self) -> Area { Area.of_value(@start, @bytes.size) }
 
-fn Stored.pages(self) -> Pages { pages_of(@start, space_for(@bytes.size)) }
+fn Stored.pages(self) -> Pages { @area().pages() }
 
-fn Stored.area(self) -> Area { (@start, @start + space_for(@bytes.size)) }
+fn Stored.is_on(self, open: [Pages]) -> Bool { open.any(pages => @area().is_on(pages)) }
 
-fn Stored.is_on(self, open: [Pages]) -> Bool {
-  open.any(((first, last)) => first <= @pages().1 and @pages().0 <= last)
-}
-
-fn add_opening(edit exposure: Exposure, time: Duration) {
+fn add_opening(edit exposure: Exposure, opening: Opening) {
   exposure.openings += 1
-  exposure.time += time
+  exposure.time += opening.time()
 }
 
-fn Model.count_opening(edit self, open: [Pages], is_writable: Bool) {
+fn Model.count_opening(edit self, open: [Pages], opening: Opening) {
   for number in 0..page_count {
-    if open.any(((first, last)) => first <= number <= last) {
+    if open.any(pages => pages.has(number)) {
       @page_openings[number].0 += 1
-      @page_openings[number].1 += Int(is_writable)
+      @page_openings[number].1 += Int(opening is :to_write)
     }
   }
 }
 
-// Only a read takes any time, and everything else opens its pages for writing.
-fn Model.open(edit self, open: [Pages], time: Duration = 0s) {
-  @count_opening(open, is_writable: time == 0s)
+fn Model.open(edit self, open: [Pages], opening: Opening) {
+  @count_opening(open, opening)
   for edit value in @live {
-    if value.is_on(open) { add_opening(edit value.exposed, time) }
+    if value.is_on(open) { add_opening(edit value.exposed, opening) }
   }
 }
 
-fn Model.access(edit self, positions: [Size], time: Duration) {
-  @open(positions.map(at => @live[at].pages()), time)
-  @now += time
-  for at in Set.of(positions) { add_opening(edit @live[at].accessed, time) }
+fn Model.access(edit self, positions: [Size], opening: Opening) {
+  @open(positions.map(at => @live[at].pages()), opening)
+  @now += opening.time()
+  for at in Set.of(positions) { add_opening(edit @live[at].accessed, opening) }
 }
 
 // A read or a write, which takes a use, unlike the access that stores a value.
-fn Model.lend(edit self, positions: [Size], time: Duration) {
-  @access(positions, time)
+fn Model.lend(edit self, positions: [Size], opening: Opening) {
+  @access(positions, opening)
   var used_up = List<Handle>()
   for at in Set.of(positions) {
     @live[at].uses_left = @live[at].uses_left.map(count => count - 1)
@@ -150,12 +145,12 @@ fn Model.follow_moves(edit self, heap: SecretHeap, written: [Pages]) {
   for value in @live {
     start = address_of(heap, value.handle)
     if start != value.start {
-      moves.push([value.pages(), pages_of(start, space_for(value.bytes.size))])
+      moves.push([value.pages(), Area.of_value(start, value.bytes.size).pages()])
     }
   }
 
   if moves.is_empty() { return }
-  for move in moves { @count_opening(move, is_writable: true) }
+  for move in moves { @count_opening(move, :to_write) }
   audit = heap.audit()
   for edit value in @live {
     start = address_of(heap, value.handle)
@@ -172,20 +167,20 @@ fn Model.follow_moves(edit self, heap: SecretHeap, written: [Pages]) {
 }
 
 fn Model.used_pages(self) -> List<Bool> {
-  List.filled_by(page_count, n => @live.any(value => value.is_on([(n, n)])))
+  List.filled_by(page_count, n => @live.any(value => value.is_on([Pages.only(n)])))
 }
 
 // A page is wiped as it's unlocked.
 fn Model.unlock_emptied(edit self, was_used: [Bool]) {
   for n, is_used in @used_pages() {
-    if was_used[n] and not is_used { @open([(n, n)]) }
+    if was_used[n] and not is_used { @open([Pages.only(n)], :to_write) }
   }
 }
 
 fn Model.end(edit self, handle: Handle, ending: Ending) {
   at = @live.find_where(value => value.handle == handle) else panic("it has ended already")
   was_used = @used_pages()
-  @open([@live[at].pages()])
+  @open([@live[at].pages()], :to_write)
   @freed.push(Stored { ..@live.remove(at), ending })
   @deadlines.retain(((other, _)) => other != handle)
   @unlock_emptied(was_used)
@@ -292,7 +287,7 @@ fn Model.take_step(edit self, edit heap: SecretHeap, step: Step, salt: Int) {
       edit value = @live[at]
       value.bytes = secret_bytes(value.bytes.size, salt)
       heap.write(handle, (edit bytes) => bytes.copy_from(value.bytes))
-      @lend([at], 0s)
+      @lend([at], :to_write)
     }
     :read(choice) => if @pick(choice) is some(handle) {
       some([at]) = @begin([handle]) else {
@@ -305,7 +300,7 @@ fn Model.take_step(edit self, edit heap: SecretHeap, step: Step, salt: Int) {
         bytes == @live[at].bytes[..]
       })
 
-      @lend([at], time)
+      @lend([at], :to_read(time))
     }
     :read_together(a, b) => {
       handles = [a, b].filter_map(choice => @pick(choice))
@@ -320,7 +315,7 @@ fn Model.take_step(edit self, edit heap: SecretHeap, step: Step, salt: Int) {
       })
 
       expect seen == positions.map(at => @live[at].bytes)
-      @lend(positions, time)
+      @lend(positions, :to_read(time))
     }
     :wait(n) => {
       pause = if n % 2 == 0 { @next_deadline() else 0s } else { Int(n) % 4 * 1s }
@@ -374,10 +369,10 @@ fn Model.store(edit self, edit heap: SecretHeap, bytes: [u8], guest: Guest, limi
   handle = handles.first() else return
   start = address_of(heap, handle)
   @check_place(heap, handle, bytes.size, best_gaps, best_runs)
-  @follow_moves(heap, [pages_of(start, space_for(bytes.size))])
+  @follow_moves(heap, [Area.of_value(start, bytes.size).pages()])
   @live.push(Stored { handle, bytes, guest, start, uses_left: uses })
   if lifetime is some(length) { @deadlines.push((handle, @now + length)) }
-  @access([@live.size - 1], 0s)
+  @access([@live.size - 1], :to_write)
 }
 
 // The call has to do what storing them one by one does, or nothing if any of those is refused.
@@ -421,7 +416,7 @@ fn Model.resize(edit self, edit heap: SecretHeap, at: Size, size: Size) {
   extra = space_for(size) - space_for(@live[at].bytes.size)
   around = @surroundings(@live[at].guest, old_place: @live[at].area())
   best_gaps: List<Area> = if around.can_stay(@live[at].area(), space_for(size)) {
-    [(@live[at].start, @live[at].start + space_for(size))]
+    [Area.of_value(@live[at].start, size)]
   } else {
     around.best_gaps(space_for(size))
   }
@@ -430,9 +425,9 @@ fn Model.resize(edit self, edit heap: SecretHeap, at: Size, size: Size) {
   if @is_granted(edit heap, extra, (edit it) => it.resize(handle, size)) {
     @check_place(heap, handle, size, best_gaps, best_runs)
     @follow_moves(heap, [])
-    old_size = @live[at].bytes.size
-    if size < old_size {
-      @open([pages_of(@live[at].start + size, space_for(old_size) - size)])
+    if size < @live[at].bytes.size {
+      tail = Area { start: @live[at].start + size, end: @live[at].area().end }
+      @open([tail.pages()], :to_write)
     }
 
     @live[at].bytes.truncate(size)
@@ -463,11 +458,10 @@ fn Model.check_place(
   best_gaps: [Area],
   best_runs: [Area],
 ) {
-  start = address_of(heap, handle)
-  place = (start, start + space_for(size))
+  place = Area.of_value(address_of(heap, handle), size)
   moved = @live.filter(it => it.handle != handle and address_of(heap, it.handle) != it.start)
   if not best_gaps.is_empty() {
-    expect best_gaps.any(gap => is_within(place, gap)) and moved.is_empty()
+    expect best_gaps.any(gap => place.is_within(gap)) and moved.is_empty()
     return
   }
 
@@ -480,7 +474,7 @@ fn Model.check_place(
     touched.push(Stored { ..value, start: address_of(heap, value.handle) }.area())
   }
 
-  expect best_runs.any(run => touched.all(area => is_within(area, run)))
+  expect best_runs.any(run => touched.all(area => area.is_within(run)))
 }
 
 fn Model.region(self) -> List<u8> {

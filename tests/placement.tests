@@ -1,136 +1,7 @@
-// Says where a value may go (rule 7 in NOTES.md), by looking at where all the others are.
-
 import secretheap { Group, Handle, HeapError, SecretHeap, address_of, is_page_locked }
 import ./helpers { exposed_openings, page_of }
 
 const page = 4096
-
-// The addresses from the first up to but not including the second.
-pub type Area = (Int, Int)
-
-pub data Neighbor { area: Area, is_stranger: Bool }
-
-// Everything that decides where a value goes.
-pub data Surroundings {
-  neighbors: List<Neighbor>,
-  is_locked: List<Bool>,
-  lock_limit: Int,
-  // Where the value is now, if it's being resized. It isn't one of the neighbors.
-  old_place: Area?,
-}
-
-fn page_area(number: Int) -> Area { (number * page, (number + 1) * page) }
-
-fn whole_pages(area: Area) -> Area { (area.0 / page * page, area.1.round_up(page)) }
-
-fn overlap(a: Area, b: Area) -> Bool { a.0 < b.1 and b.0 < a.1 }
-
-pub fn is_within(inner: Area, outer: Area) -> Bool { outer.0 <= inner.0 and inner.1 <= outer.1 }
-
-// The gaps of at least `space` bytes that are left in `whole` between the obstacles.
-fn gaps(whole: Area, obstacles: [Area], space: Int) -> List<Area> {
-  var found = List<Area>(), from = whole.0
-  for obstacle in obstacles.filter(area => overlap(area, whole)).sorted() {
-    found.push((from, obstacle.0))
-    from = max(from, obstacle.1)
-  }
-
-  found.push((from, whole.1))
-  found.filter(gap => gap.1 - gap.0 >= space)
-}
-
-// The value has to go in one of these, and if there are none, others may slide to make room.
-pub fn Surroundings.best_gaps(self, space: Int) -> List<Area> {
-  by_rank = if space <= page { @gaps_in_pages(space) } else { @gaps_across_pages(space) }
-  by_rank.first_where(found => not found.is_empty()) else []
-}
-
-// The gaps on pages that only the value's group uses, then on empty ones, then on those that its
-// group shares, and then on the roomiest of the rest, or the lowest of those that tie.
-fn Surroundings.gaps_in_pages(self, space: Int) -> List<List<Area>> {
-  var by_rank = List.filled(4, List<Area>())
-  for number, is_locked in @is_locked {
-    if not is_locked and @is_locked.count(it => it) >= @lock_limit { continue }
-    here = @neighbors.filter(neighbor => overlap(neighbor.area, page_area(number)))
-    rank = if here.is_empty() {
-      1
-    } else if not @has_stranger(number) {
-      0
-    } else if @has_group(number) {
-      2
-    } else {
-      3
-    }
-
-    by_rank[rank].extend(gaps(page_area(number), here.map(neighbor => neighbor.area), space))
-  }
-
-  roomiest = by_rank[3].map(whole_pages).min_by(area => (-@free_bytes(area), area.0))
-  by_rank[3].retain(gap => whole_pages(gap) == roomiest)
-  by_rank
-}
-
-// The gaps on empty pages, then on pages that no other group uses, and then on any. Nothing is
-// promised if the system grants fewer locks than the allowance.
-fn Surroundings.gaps_across_pages(self, space: Int) -> List<List<Area>> {
-  if @lock_limit < @is_locked.size { return [] }
-  region = (0, @is_locked.size * page)
-  [
-    gaps(region, @neighbors.map(it => whole_pages(it.area)), space),
-    gaps(
-      region,
-      @neighbors.map(it => if it.is_stranger { whole_pages(it.area) } else { it.area }),
-      space,
-    ),
-    gaps(region, @neighbors.map(it => it.area), space),
-  ]
-}
-
-// If there's no gap, values have to slide within one of these runs of pages. Of those that have
-// the room and can be locked, they have the fewest pages that other groups use, and then the fewest
-// pages. Next come those that the group uses, and then the roomiest. A run has all of a growing
-// value's old place, or none of it.
-pub fn Surroundings.best_runs(self, space: Int) -> List<Area> {
-  var runs = List<((Int, Int, Bool, Int), Area)>()
-  for first in 0..@is_locked.size {
-    for last in first..@is_locked.size {
-      run = (first * page, (last + 1) * page)
-      if @old_place is some(place) and overlap(place, run) and not is_within(place, run) {
-        continue
-      }
-
-      if @free_bytes(run) < space { continue }
-      pages = List.filled_by(last + 1 - first, n => first + n)
-      to_lock = pages.count(number => not @is_locked[number])
-      if to_lock > 0 and @is_locked.count(it => it) + to_lock > @lock_limit { continue }
-      with_strangers = pages.count(number => @has_stranger(number))
-      is_new_to_group = not pages.any(number => @has_group(number))
-      runs.push(((with_strangers, pages.size, is_new_to_group, -@free_bytes(run)), run))
-    }
-  }
-
-  least = runs.map(((cost, _)) => cost).min()
-  runs.filter(((cost, _)) => cost == least).map(((_, run)) => run)
-}
-
-fn Surroundings.has_stranger(self, number: Int) -> Bool {
-  @neighbors.any(it => it.is_stranger and overlap(it.area, page_area(number)))
-}
-
-fn Surroundings.has_group(self, number: Int) -> Bool {
-  @neighbors.any(it => not it.is_stranger and overlap(it.area, page_area(number)))
-    or (@old_place is some(place) and overlap(place, page_area(number)))
-}
-
-fn Surroundings.free_bytes(self, area: Area) -> Int {
-  gaps(area, @neighbors.map(it => it.area), 1).sum(gap => gap.1 - gap.0)
-}
-
-// Whether a value has room to grow to `space` bytes where it is, on the pages that it has.
-pub fn Surroundings.can_stay(self, area: Area, space: Int) -> Bool {
-  grown = (area.0, area.0 + space)
-  grown.1 <= area.1.round_up(page) and not @neighbors.any(other => overlap(other.area, grown))
-}
 
 test "a value that has room after it grows there, without being exposed" {
   var heap = SecretHeap(2)
