@@ -20,7 +20,7 @@ type Guest = ann | bo | cy | di | ed
 type Seconds = Int where -1 <= it <= 8
 
 type Uses = Int where -1 <= it <= 3
-data Limits { lifetime: Seconds? = none, uses: Uses? = none }
+data Limits { seconds: Seconds? = none, uses: Uses? = none }
 
 // A step's first u8 picks one of the values that haven't been wiped.
 type Step =
@@ -82,8 +82,14 @@ fn Length.bytes(self) -> Size {
   }
 }
 
+fn Length.secret(self, salt: Int) -> List<u8> { secret_bytes(@bytes(), salt) }
+
+fn Guest.group(self) -> Group { Group(Int(self)) }
+
+fn Limits.lifetime(self) -> Duration? { @seconds.map(seconds => seconds * 1s) }
+
 fn Limits.are_refused(self) -> Bool {
-  (@lifetime is some(seconds) and seconds <= 0) or (@uses is some(count) and count <= 0)
+  (@seconds is some(seconds) and seconds <= 0) or (@uses is some(count) and count <= 0)
 }
 
 // It has no zeros, so any byte that's left behind shows, and it isn't uniform, so a shift does.
@@ -91,6 +97,8 @@ fn secret_bytes(size: Size, salt: Int) -> List<u8> {
   pattern = List.filled_by(251, i => u8(1 + (i + salt) % 255))
   copy pattern.repeat(size / 251 + 1)[..size]
 }
+
+fn zeros_for(bytes: [u8]) -> List<u8> { List.filled(bytes.size, u8(0)) }
 
 fn Stored.area(self) -> Area { Area.of_value(@start, @bytes.size) }
 
@@ -119,22 +127,25 @@ fn Model.open(edit self, open: [Pages], opening: Opening) {
   }
 }
 
-fn Model.access(edit self, positions: [Size], opening: Opening) {
+fn Model.position_of(self, handle: Handle) -> Size {
+  @live.find_where(value => value.handle == handle) else panic("it has ended already")
+}
+
+fn Model.access(edit self, handles: [Handle], opening: Opening) {
+  positions = handles.map(handle => @position_of(handle))
   @open(positions.map(at => @live[at].pages()), opening)
   @now += opening.time()
   for at in Set.of(positions) { add_opening(edit @live[at].accessed, opening) }
 }
 
 // A read or a write, which takes a use, unlike the access that stores a value.
-fn Model.lend(edit self, positions: [Size], opening: Opening) {
-  @access(positions, opening)
-  var used_up = List<Handle>()
-  for at in Set.of(positions) {
+fn Model.lend(edit self, handles: [Handle], opening: Opening) {
+  @access(handles, opening)
+  for handle in Set.of(handles) {
+    at = @position_of(handle)
     @live[at].uses_left = @live[at].uses_left.map(count => count - 1)
-    if @live[at].uses_left == 0 { used_up.push(@live[at].handle) }
+    if @live[at].uses_left == 0 { @end(handle, :used_up) }
   }
-
-  for handle in used_up { @end(handle, :used_up) }
 }
 
 // Each move is an opening of the old and new pages. That gives an exact count for the values that
@@ -178,12 +189,17 @@ fn Model.unlock_emptied(edit self, was_used: [Bool]) {
 }
 
 fn Model.end(edit self, handle: Handle, ending: Ending) {
-  at = @live.find_where(value => value.handle == handle) else panic("it has ended already")
+  at = @position_of(handle)
   was_used = @used_pages()
   @open([@live[at].pages()], :to_write)
   @freed.push(Stored { ..@live.remove(at), ending })
   @deadlines.retain(((other, _)) => other != handle)
   @unlock_emptied(was_used)
+}
+
+fn Model.set_deadline(edit self, handle: Handle, lifetime: Duration) {
+  @deadlines.retain(((other, _)) => other != handle)
+  @deadlines.push((handle, @now + lifetime))
 }
 
 fn Model.next_deadline(self) -> Duration? { @deadlines.map(it => max(it.1 - @now, 0s)).min() }
@@ -205,174 +221,103 @@ fn Model.room(self) -> Int {
   page_count * page - @live.sum(value => space_for(value.bytes.size))
 }
 
-fn Model.pick(self, choice: u8) -> Handle? {
-  if @live.is_empty() { none } else { @live[Int(choice) % @live.size].handle }
-}
-
-// Makes a request that needs `extra` more bytes, and checks that it's granted exactly when they
-// fit. Only a system that grants fewer locks than the allowance may refuse it otherwise.
-fn Model.is_granted(
-  self,
-  edit heap: SecretHeap,
-  extra: Int,
-  request: fn(edit SecretHeap) fails HeapError,
-) -> Bool {
-  locked_before = @used_pages().count(x => x)
-  request(edit heap) catch refusal {
-    expect refusal == if extra > @room() { HeapError.allowance_used_up } else { :lock_refused }
-    expect extra > @room() or @lock_limit < page_count
-    expect raw_region(heap) == @region()[..]
-    return false
-  }
-
-  expect extra <= @room() and heap.locked_pages() <= max(locked_before, @lock_limit)
-  true
-}
-
-// Begins a call that names these values. Returns their positions, or none if one of them was due.
-fn Model.begin(edit self, handles: [Handle]) -> List<Size>? {
-  _ = @expire()
-  positions: List<Size> = handles.filter_map(handle => @live.find_where(it => it.handle == handle))
-  if positions.size == handles.size { positions } else { none }
+fn Model.pick(self, choice: u8) -> Stored? {
+  if @live.is_empty() { none } else { @live[Int(choice) % @live.size] }
 }
 
 fn Model.take_step(edit self, edit heap: SecretHeap, step: Step, salt: Int) {
   time = (salt + 1) * 1ms
   match step {
-    :store(length, guest, limits) => {
-      @store(edit heap, secret_bytes(length.bytes(), salt), guest, limits)
-    }
+    :store(length, guest, limits) => @store(edit heap, length.secret(salt), guest, limits)
     :store_together(lengths, guest, limits) => {
-      secrets = List.filled_by(lengths.size, at => secret_bytes(lengths[at].bytes(), salt + at))
+      secrets = List.filled_by(lengths.size, at => lengths[at].secret(salt + at))
       @store_together(edit heap, secrets, guest, limits)
     }
-    :resize(choice, length) => if @pick(choice) is some(handle) {
-      if @begin([handle]) is some([at]) {
-        @resize(edit heap, at, length.bytes())
-      } else {
-        expect heap.resize(handle, length.bytes()) fails HeapError.already_freed
-      }
-    }
-    :renew(choice, seconds) => if @pick(choice) is some(handle) {
-      is_live = @begin([handle]) is not none
-      if seconds <= 0 {
-        expect heap.renew(handle, seconds * 1s) fails HeapError.limit_not_positive
-      } else if not is_live {
-        expect heap.renew(handle, seconds * 1s) fails HeapError.already_freed
-      } else {
-        heap.renew(handle, seconds * 1s)
-        @deadlines.retain(((other, _)) => other != handle)
-        @deadlines.push((handle, @now + seconds * 1s))
-      }
-    }
-    :free(choice) => if @pick(choice) is some(handle) {
-      if @begin([handle]) is none {
-        expect heap.free(handle) fails HeapError.already_freed
-        return
-      }
-
-      heap.free(handle)
-      @end(handle, :freed)
-    }
+    :resize(choice, length) => @resize(edit heap, choice, length.bytes())
+    :renew(choice, seconds) => @renew(edit heap, choice, seconds)
+    :free(choice) => @free(edit heap, choice)
     :free_group(guest) => {
-      expect heap.free_group(Group(Int(guest))) == @free_where(value => value.guest == guest)
+      expect heap.free_group(guest.group()) == @free_where(value => value.guest == guest)
     }
     :free_all => { expect heap.free_all() == @free_where(_ => true) }
-    :overwrite(choice) => if @pick(choice) is some(handle) {
-      some([at]) = @begin([handle]) else {
-        expect heap.write(handle, (edit bytes) => bytes.fill(1)) fails HeapError.already_freed
-        return
-      }
-
-      edit value = @live[at]
-      value.bytes = secret_bytes(value.bytes.size, salt)
-      heap.write(handle, (edit bytes) => bytes.copy_from(value.bytes))
-      @lend([at], :to_write)
-    }
-    :read(choice) => if @pick(choice) is some(handle) {
-      some([at]) = @begin([handle]) else {
-        expect heap.read(handle, _ => {}) fails HeapError.already_freed
-        return
-      }
-
-      expect heap.read(handle, bytes => {
-        _ = tasks.sleep(time)
-        bytes == @live[at].bytes[..]
-      })
-
-      @lend([at], :to_read(time))
-    }
-    :read_together(a, b) => {
-      handles = [a, b].filter_map(choice => @pick(choice))
-      positions = @begin(handles) else {
-        expect heap.read_together(handles, _ => {}) fails HeapError.already_freed
-        return
-      }
-
-      seen = heap.read_together(handles, all => {
-        _ = tasks.sleep(time)
-        all.map(bytes => copy bytes)
-      })
-
-      expect seen == positions.map(at => @live[at].bytes)
-      @lend(positions, :to_read(time))
-    }
-    :wait(n) => {
-      pause = if n % 2 == 0 { @next_deadline() else 0s } else { Int(n) % 4 * 1s }
-      _ = tasks.sleep(pause)
-      @now += pause
-    }
+    :overwrite(choice) => @overwrite(edit heap, choice, salt)
+    :read(choice) => @read(edit heap, choice, time)
+    :read_together(a, b) => @read_together(edit heap, [a, b], time)
+    :wait(n) => @wait(if n % 2 == 0 { @next_deadline() else 0s } else { Int(n) % 4 * 1s })
     :sweep => { expect heap.sweep() == @expire() }
     :limit_locks(n) => {
       @lock_limit = if n % 2 == 0 { page_count } else { Int(n) / 2 % page_count }
       heap.set_lock_limit(@lock_limit)
     }
     :report => @reports.push(Report { entries: heap.audit(), ended: @freed.map(it => it.handle) })
-    :forget(choice) => {
-      // What's about to be dropped has to be right too.
-      @check_audit(heap)
-      if choice is some(n) {
-        report = @reports[Int(n) % @reports.size]
-        heap.forget_freed(report.entries)
-        @forgotten.extend(report.ended)
-      } else {
-        heap.forget_freed()
-        @forgotten = @freed.map(it => it.handle)
-      }
+    :forget(choice) => @forget(edit heap, choice)
+  }
+}
 
-      @check_audit(heap)
-    }
+fn refusal_of(call: fn() fails HeapError) -> HeapError? {
+  call() catch refusal { return refusal }
+  none
+}
+
+// Follows the start of a call that named these values, and says whether it found them all. It has
+// to have failed with :already_freed exactly if one of them was due.
+fn Model.finds(edit self, handles: [Handle], refusal: HeapError?) -> Bool {
+  _ = @expire()
+  are_live = handles.all(handle => @live.any(value => value.handle == handle))
+  expect are_live == (refusal != :already_freed)
+  are_live
+}
+
+// Makes a call that has no other reason to fail, and says whether it found these values.
+fn Model.call_on(edit self, handles: [Handle], call: fn() fails HeapError) -> Bool {
+  refusal = refusal_of(call)
+  expect refusal is none | some(:already_freed)
+  @finds(handles, refusal)
+}
+
+// Follows the start of a call that was given these limits, and says whether they're allowed. It has
+// to have failed with :limit_not_positive exactly if they aren't.
+fn Model.allows(edit self, limits: Limits, refusal: HeapError?) -> Bool {
+  _ = @expire()
+  expect limits.are_refused() == (refusal == :limit_not_positive)
+  not limits.are_refused()
+}
+
+// Checks that a request for `extra` more bytes was granted exactly if they fit. Only a system that
+// grants fewer locks than the allowance may refuse it otherwise.
+fn Model.check_grant(self, heap: SecretHeap, extra: Int, refusal: HeapError?) {
+  if refusal is none {
+    locked_before = @used_pages().count(x => x)
+    expect extra <= @room() and heap.locked_pages() <= max(locked_before, @lock_limit)
+  } else {
+    expect refusal == if extra > @room() { HeapError.allowance_used_up } else { :lock_refused }
+    expect extra > @room() or @lock_limit < page_count
+    expect raw_region(heap) == @region()[..]
   }
 }
 
 fn Model.store(edit self, edit heap: SecretHeap, bytes: [u8], guest: Guest, limits: Limits) {
-  _ = @expire()
-  var source = copy bytes, handles = List<Handle>()
-  group = Group(Int(guest))
-  lifetime = limits.lifetime.map(seconds => seconds * 1s)
-  uses: Int? = limits.uses
-  if limits.are_refused() {
-    expect heap.store(edit source, group, "", lifetime, uses) fails HeapError.limit_not_positive
-    expect source == copy bytes
+  var source = copy bytes, made: Handle? = none
+  refusal = refusal_of(() => {
+    made = heap.store(edit source, guest.group(), "", limits.lifetime(), limits.uses)
+  })
+
+  expect source == if refusal is none { zeros_for(bytes) } else { copy bytes }
+  if not @allows(limits, refusal) { return }
+
+  @check_grant(heap, space_for(bytes.size), refusal)
+  around = @surroundings(guest, old_place: none)
+  handle = made else {
+    expect not around.has_place_for(bytes.size)
     return
   }
 
-  around = @surroundings(guest, old_place: none)
-  best_gaps = around.best_gaps(space_for(bytes.size))
-  best_runs = around.best_runs(space_for(bytes.size))
-  is_granted = @is_granted(edit heap, space_for(bytes.size), (edit it) => {
-    handles.push(it.store(edit source, group, "", lifetime, uses))
-  })
-
-  expect source == if is_granted { List.filled(bytes.size, u8(0)) } else { copy bytes }
-  expect is_granted or (best_gaps.is_empty() and best_runs.is_empty())
-  handle = handles.first() else return
-  start = address_of(heap, handle)
-  @check_place(heap, handle, bytes.size, best_gaps, best_runs)
-  @follow_moves(heap, [Area.of_value(start, bytes.size).pages()])
-  @live.push(Stored { handle, bytes, guest, start, uses_left: uses })
-  if lifetime is some(length) { @deadlines.push((handle, @now + length)) }
-  @access([@live.size - 1], :to_write)
+  value = Stored { handle, bytes, guest, start: address_of(heap, handle), uses_left: limits.uses }
+  @check_place(heap, handle, bytes.size, around)
+  @follow_moves(heap, [value.pages()])
+  @live.push(value)
+  if limits.lifetime() is some(lifetime) { @set_deadline(handle, lifetime) }
+  @access([handle], :to_write)
 }
 
 // The call has to do what storing them one by one does, or nothing if any of those is refused.
@@ -383,59 +328,123 @@ fn Model.store_together(
   guest: Guest,
   limits: Limits,
 ) {
-  _ = @expire()
-  var sources = copy secrets, handles = List<Handle>()
-  group = Group(Int(guest))
-  lifetime = limits.lifetime.map(seconds => seconds * 1s)
-  uses: Int? = limits.uses
-  if limits.are_refused() {
-    expect heap.store_together(edit sources, group, [], lifetime, uses) fails :limit_not_positive
-    expect sources == secrets
-    return
-  }
-
-  var twin = duplicate(heap), one_by_one = copy self
-  for bytes in secrets { one_by_one.store(edit twin, bytes, guest, limits) }
-  made = one_by_one.live[@live.size..].map(value => value.handle)
-  is_granted = @is_granted(edit heap, secrets.sum(bytes => space_for(bytes.size)), (edit it) => {
-    handles = it.store_together(edit sources, group, [], lifetime, uses)
+  var twin = duplicate(heap), sources = copy secrets, handles = List<Handle>()
+  refusal = refusal_of(() => {
+    handles = heap.store_together(edit sources, guest.group(), [], limits.lifetime(), limits.uses)
   })
 
-  expect is_granted == (made.size == secrets.size)
-  if is_granted {
-    expect handles == made and sources == secrets.map(bytes => List.filled(bytes.size, u8(0)))
+  expect sources == if refusal is none { secrets.map(bytes => zeros_for(bytes)) } else { secrets }
+  if not @allows(limits, refusal) { return }
+
+  @check_grant(heap, secrets.sum(bytes => space_for(bytes.size)), refusal)
+  var one_by_one = copy self
+  for bytes in secrets { one_by_one.store(edit twin, bytes, guest, limits) }
+  made = one_by_one.live[@live.size..].map(value => value.handle)
+  expect (refusal is none) == (made.size == secrets.size)
+  if refusal is none {
+    expect handles == made
     self = one_by_one
-  } else {
-    expect sources == secrets
   }
 }
 
-fn Model.resize(edit self, edit heap: SecretHeap, at: Size, size: Size) {
-  handle = @live[at].handle
-  was_used = @used_pages()
-  extra = space_for(size) - space_for(@live[at].bytes.size)
+fn Model.resize(edit self, edit heap: SecretHeap, choice: u8, size: Size) {
+  Stored { handle, .. } = @pick(choice) else return
+  refusal = refusal_of(() => heap.resize(handle, size))
+  if not @finds([handle], refusal) { return }
+
+  at = @position_of(handle)
+  extra = space_for(size) - @live[at].area().size()
+  @check_grant(heap, extra, refusal)
   around = @surroundings(@live[at].guest, old_place: @live[at].area())
-  best_gaps: List<Area> = if around.can_stay(@live[at].area(), space_for(size)) {
-    [Area.of_value(@live[at].start, size)]
-  } else {
-    around.best_gaps(space_for(size))
+  if refusal is not none {
+    expect extra > 0 and not around.has_place_for(size)
+    return
   }
 
-  best_runs = around.best_runs(space_for(size))
-  if @is_granted(edit heap, extra, (edit it) => it.resize(handle, size)) {
-    @check_place(heap, handle, size, best_gaps, best_runs)
-    @follow_moves(heap, [])
-    if size < @live[at].bytes.size {
-      tail = Area { start: @live[at].start + size, end: @live[at].area().end }
-      @open([tail.pages()], :to_write)
-    }
-
-    @live[at].bytes.truncate(size)
-    @live[at].bytes.grow_to(size, 0)
-    @unlock_emptied(was_used)
-  } else {
-    expect extra > 0 and best_gaps.is_empty() and best_runs.is_empty()
+  was_used = @used_pages()
+  @check_place(heap, handle, size, around)
+  @follow_moves(heap, [])
+  if size < @live[at].bytes.size {
+    tail = Area { start: @live[at].start + size, end: @live[at].area().end }
+    @open([tail.pages()], :to_write)
   }
+
+  @live[at].bytes.truncate(size)
+  @live[at].bytes.grow_to(size, 0)
+  @unlock_emptied(was_used)
+}
+
+fn Model.renew(edit self, edit heap: SecretHeap, choice: u8, seconds: Seconds) {
+  Stored { handle, .. } = @pick(choice) else return
+  if seconds <= 0 {
+    _ = @expire()
+    expect heap.renew(handle, seconds * 1s) fails HeapError.limit_not_positive
+  } else if @call_on([handle], () => heap.renew(handle, seconds * 1s)) {
+    @set_deadline(handle, seconds * 1s)
+  }
+}
+
+fn Model.free(edit self, edit heap: SecretHeap, choice: u8) {
+  Stored { handle, .. } = @pick(choice) else return
+  if @call_on([handle], () => heap.free(handle)) { @end(handle, :freed) }
+}
+
+fn Model.overwrite(edit self, edit heap: SecretHeap, choice: u8, salt: Int) {
+  Stored { handle, bytes, .. } = @pick(choice) else return
+  secret = secret_bytes(bytes.size, salt)
+  if @call_on([handle], () => heap.write(handle, (edit lent) => lent.copy_from(secret))) {
+    @live[@position_of(handle)].bytes = secret
+    @lend([handle], :to_write)
+  }
+}
+
+fn Model.read(edit self, edit heap: SecretHeap, choice: u8, time: Duration) {
+  Stored { handle, bytes, .. } = @pick(choice) else return
+  is_found = @call_on([handle], () => {
+    seen = heap.read(handle, lent => {
+      _ = tasks.sleep(time)
+      copy lent
+    })
+
+    expect seen == bytes
+  })
+
+  if is_found { @lend([handle], :to_read(time)) }
+}
+
+fn Model.read_together(edit self, edit heap: SecretHeap, choices: [u8], time: Duration) {
+  values = choices.filter_map(choice => @pick(choice))
+  handles = values.map(value => value.handle)
+  are_found = @call_on(handles, () => {
+    seen = heap.read_together(handles, all => {
+      _ = tasks.sleep(time)
+      all.map(bytes => copy bytes)
+    })
+
+    expect seen == values.map(value => value.bytes)
+  })
+
+  if are_found { @lend(handles, :to_read(time)) }
+}
+
+fn Model.wait(edit self, time: Duration) {
+  _ = tasks.sleep(time)
+  @now += time
+}
+
+fn Model.forget(edit self, edit heap: SecretHeap, choice: u8?) {
+  // What's about to be dropped has to be right too.
+  @check_audit(heap)
+  if choice is some(n) {
+    report = @reports[Int(n) % @reports.size]
+    heap.forget_freed(report.entries)
+    @forgotten.extend(report.ended)
+  } else {
+    heap.forget_freed()
+    @forgotten = @freed.map(it => it.handle)
+  }
+
+  @check_audit(heap)
 }
 
 fn Model.surroundings(self, guest: Guest, old_place: Area?) -> Surroundings {
@@ -450,16 +459,10 @@ fn Model.surroundings(self, guest: Guest, old_place: Area?) -> Surroundings {
 
 // If there was a gap for a value, it went in one of the best, and no other value moved. If not,
 // everything happened within one of the best runs of pages.
-fn Model.check_place(
-  self,
-  heap: SecretHeap,
-  handle: Handle,
-  size: Size,
-  best_gaps: [Area],
-  best_runs: [Area],
-) {
+fn Model.check_place(self, heap: SecretHeap, handle: Handle, size: Size, around: Surroundings) {
   place = Area.of_value(address_of(heap, handle), size)
   moved = @live.filter(it => it.handle != handle and address_of(heap, it.handle) != it.start)
+  best_gaps = around.best_gaps(place.size())
   if not best_gaps.is_empty() {
     expect best_gaps.any(gap => place.is_within(gap)) and moved.is_empty()
     return
@@ -474,7 +477,7 @@ fn Model.check_place(
     touched.push(Stored { ..value, start: address_of(heap, value.handle) }.area())
   }
 
-  expect best_runs.any(run => touched.all(area => area.is_within(run)))
+  expect around.best_runs(place.size()).any(run => touched.all(area => area.is_within(run)))
 }
 
 fn Model.region(self) -> List<u8> {
@@ -516,7 +519,7 @@ fn Model.check_audit(self, heap: SecretHeap) {
     for value in values {
       entry = reported.first_where(it => it.handle == value.handle) else panic("it's not audited")
       expect entry.exposed == value.exposed and entry.accessed == value.accessed
-      expect entry.group == Group(Int(value.guest)) and entry.ending == value.ending
+      expect entry.group == value.guest.group() and entry.ending == value.ending
     }
   }
 }
@@ -568,7 +571,7 @@ test "the heap agrees with a plain list over a long, crowded run" {
 // Mixes in the other ways for values to end, which would keep the run above from getting crowded.
 fn random_ending_step(edit rng: random.Rng) -> Step {
   limits = Limits {
-    lifetime: if rng.below(3) == 0 { none } else { rng.below(10) - 1 },
+    seconds: if rng.below(3) == 0 { none } else { rng.below(10) - 1 },
     uses: if rng.below(2) == 0 { none } else { rng.below(5) - 1 },
   }
 
@@ -596,7 +599,7 @@ test "the heap agrees with a plain list over a long run in which values end in e
 fn random_check_in_step(edit rng: random.Rng) -> Step {
   lengths = List.filled_by(rng.below(5), _ => random_length(edit rng))
   limits = Limits {
-    lifetime: if rng.below(3) == 0 { rng.below(9) } else { none },
+    seconds: if rng.below(3) == 0 { rng.below(9) } else { none },
     uses: if rng.below(3) == 0 { rng.below(4) } else { none },
   }
 

@@ -1,6 +1,6 @@
 // Says where a value may go (rule 7 in NOTES.md), by looking at where all the others are.
 
-import ./geometry { Area, Pages, page }
+import ./geometry { Area, Pages, page, space_for }
 
 pub data Neighbor { area: Area, is_stranger: Bool }
 
@@ -27,10 +27,24 @@ fn gaps(whole: Area, obstacles: [Area], space: Int) -> List<Area> {
 
 fn whole_pages(area: Area) -> Area { area.pages().area() }
 
+// Whether a value of this size has a gap, or a run of pages to slide others in.
+pub fn Surroundings.has_place_for(self, size: Int) -> Bool {
+  not @best_gaps(space_for(size)).is_empty() or not @best_runs(space_for(size)).is_empty()
+}
+
 // The value has to go in one of these, and if there are none, others may slide to make room.
 pub fn Surroundings.best_gaps(self, space: Int) -> List<Area> {
+  if @resized_in_place(space) is some(area) { return [area] }
   by_rank = if space <= page { @gaps_in_pages(space) } else { @gaps_across_pages(space) }
   by_rank.first_where(found => not found.is_empty()) else []
+}
+
+// The area that a resized value takes if it has the room where it is, on the pages that it has.
+fn Surroundings.resized_in_place(self, space: Int) -> Area? {
+  place = try @old_place
+  resized = Area { ..place, end: place.start + space }
+  is_clear = not @neighbors.any(other => other.area.overlaps(resized))
+  if is_clear and resized.is_within(whole_pages(place)) { resized } else { none }
 }
 
 // The gaps on pages that only the value's group uses, then on empty ones, then on those that its
@@ -112,10 +126,4 @@ fn Surroundings.has_group(self, number: Int) -> Bool {
 
 fn Surroundings.free_bytes(self, area: Area) -> Int {
   gaps(area, @neighbors.map(it => it.area), 1).sum(gap => gap.size())
-}
-
-// Whether a value has room to grow to `space` bytes where it is, on the pages that it has.
-pub fn Surroundings.can_stay(self, area: Area, space: Int) -> Bool {
-  grown = Area { ..area, end: area.start + space }
-  grown.is_within(whole_pages(area)) and not @neighbors.any(other => other.area.overlaps(grown))
 }
