@@ -1,44 +1,13 @@
 // Runs the heap beside a plain list of byte strings, and inspects the whole region after each step.
 
-import random
-import secretheap { AuditEntry, Ending, Exposure, Group, Handle, HeapError, SecretHeap }
+import secretheap { AuditEntry, Ending, Exposure, Handle, HeapError, SecretHeap }
 import secretheap {
   address_of, duplicate, has_open_page, is_page_locked, page_openings, raw_region,
 }
 import tasks
-import ./model/geometry { Area, Pages, page, space_for }
+import ./model/geometry { Area, Pages, page, page_count, space_for }
 import ./model/places { Neighbor, Surroundings }
-
-const page_count = 4
-
-// Door codes, keys, and values that need a page or more.
-type Length = short(u8) | medium(u8) | long(u8)
-
-type Guest = ann | bo | cy | di | ed
-
-// With so few lifetimes, deadlines often tie.
-type Seconds = Int where -1 <= it <= 8
-
-type Uses = Int where -1 <= it <= 3
-data Limits { seconds: Seconds? = none, uses: Uses? = none }
-
-// A step's first u8 picks one of the values that haven't been wiped.
-type Step =
-  | store(Length, Guest, Limits)
-  | store_together(List<Length>, Guest, Limits)
-  | resize(u8, Length)
-  | renew(u8, Seconds)
-  | free(u8)
-  | free_group(Guest)
-  | free_all
-  | overwrite(u8)
-  | read(u8)
-  | read_together(u8, u8)
-  | wait(u8)
-  | sweep
-  | limit_locks(u8)
-  | report
-  | forget(u8?)  // This picks one of the reports so far, or gives none.
+import ./model/steps { Choice, Guest, Limits, Mix, Pause, Seconds, Step, random_steps }
 
 data Stored {
   handle: Handle,
@@ -72,24 +41,6 @@ type Model {
 
   // How often each page should have been opened, and how often for writing.
   page_openings: List<(Int, Int)> = List.filled(page_count, (0, 0)),
-}
-
-fn Length.bytes(self) -> Size {
-  match self {
-    :short(n) => Int(n) % 41
-    :medium(n) => Int(n) * 7
-    :long(n) => page - 64 + Int(n) * 32
-  }
-}
-
-fn Length.secret(self, salt: Int) -> List<u8> { secret_bytes(@bytes(), salt) }
-
-fn Guest.group(self) -> Group { Group(Int(self)) }
-
-fn Limits.lifetime(self) -> Duration? { @seconds.map(seconds => seconds * 1s) }
-
-fn Limits.are_refused(self) -> Bool {
-  (@seconds is some(seconds) and seconds <= 0) or (@uses is some(count) and count <= 0)
 }
 
 // It has no zeros, so any byte that's left behind shows, and it isn't uniform, so a shift does.
@@ -221,16 +172,17 @@ fn Model.room(self) -> Int {
   page_count * page - @live.sum(value => space_for(value.bytes.size))
 }
 
-fn Model.pick(self, choice: u8) -> Stored? {
+fn Model.pick(self, choice: Choice) -> Stored? {
   if @live.is_empty() { none } else { @live[Int(choice) % @live.size] }
 }
 
 fn Model.take_step(edit self, edit heap: SecretHeap, step: Step, salt: Int) {
   time = (salt + 1) * 1ms
   match step {
-    :store(length, guest, limits) => @store(edit heap, length.secret(salt), guest, limits)
+    :store(length, guest, limits) =>
+      @store(edit heap, secret_bytes(length.bytes(), salt), guest, limits)
     :store_together(lengths, guest, limits) => {
-      secrets = List.filled_by(lengths.size, at => lengths[at].secret(salt + at))
+      secrets = List.filled_by(lengths.size, at => secret_bytes(lengths[at].bytes(), salt + at))
       @store_together(edit heap, secrets, guest, limits)
     }
     :resize(choice, length) => @resize(edit heap, choice, length.bytes())
@@ -243,11 +195,11 @@ fn Model.take_step(edit self, edit heap: SecretHeap, step: Step, salt: Int) {
     :overwrite(choice) => @overwrite(edit heap, choice, salt)
     :read(choice) => @read(edit heap, choice, time)
     :read_together(a, b) => @read_together(edit heap, [a, b], time)
-    :wait(n) => @wait(if n % 2 == 0 { @next_deadline() else 0s } else { Int(n) % 4 * 1s })
+    :wait(pause) => @wait(pause)
     :sweep => { expect heap.sweep() == @expire() }
-    :limit_locks(n) => {
-      @lock_limit = if n % 2 == 0 { page_count } else { Int(n) / 2 % page_count }
-      heap.set_lock_limit(@lock_limit)
+    :limit_locks(limit) => {
+      heap.set_lock_limit(limit)
+      @lock_limit = limit
     }
     :report => @reports.push(Report { entries: heap.audit(), ended: @freed.map(it => it.handle) })
     :forget(choice) => @forget(edit heap, choice)
@@ -347,7 +299,7 @@ fn Model.store_together(
   }
 }
 
-fn Model.resize(edit self, edit heap: SecretHeap, choice: u8, size: Size) {
+fn Model.resize(edit self, edit heap: SecretHeap, choice: Choice, size: Size) {
   Stored { handle, .. } = @pick(choice) else return
   refusal = refusal_of(() => heap.resize(handle, size))
   if not @finds([handle], refusal) { return }
@@ -374,7 +326,7 @@ fn Model.resize(edit self, edit heap: SecretHeap, choice: u8, size: Size) {
   @unlock_emptied(was_used)
 }
 
-fn Model.renew(edit self, edit heap: SecretHeap, choice: u8, seconds: Seconds) {
+fn Model.renew(edit self, edit heap: SecretHeap, choice: Choice, seconds: Seconds) {
   Stored { handle, .. } = @pick(choice) else return
   if seconds <= 0 {
     _ = @expire()
@@ -384,12 +336,12 @@ fn Model.renew(edit self, edit heap: SecretHeap, choice: u8, seconds: Seconds) {
   }
 }
 
-fn Model.free(edit self, edit heap: SecretHeap, choice: u8) {
+fn Model.free(edit self, edit heap: SecretHeap, choice: Choice) {
   Stored { handle, .. } = @pick(choice) else return
   if @call_on([handle], () => heap.free(handle)) { @end(handle, :freed) }
 }
 
-fn Model.overwrite(edit self, edit heap: SecretHeap, choice: u8, salt: Int) {
+fn Model.overwrite(edit self, edit heap: SecretHeap, choice: Choice, salt: Int) {
   Stored { handle, bytes, .. } = @pick(choice) else return
   secret = secret_bytes(bytes.size, salt)
   if @call_on([handle], () => heap.write(handle, (edit lent) => lent.copy_from(secret))) {
@@ -398,7 +350,7 @@ fn Model.overwrite(edit self, edit heap: SecretHeap, choice: u8, salt: Int) {
   }
 }
 
-fn Model.read(edit self, edit heap: SecretHeap, choice: u8, time: Duration) {
+fn Model.read(edit self, edit heap: SecretHeap, choice: Choice, time: Duration) {
   Stored { handle, bytes, .. } = @pick(choice) else return
   is_found = @call_on([handle], () => {
     seen = heap.read(handle, lent => {
@@ -412,7 +364,7 @@ fn Model.read(edit self, edit heap: SecretHeap, choice: u8, time: Duration) {
   if is_found { @lend([handle], :to_read(time)) }
 }
 
-fn Model.read_together(edit self, edit heap: SecretHeap, choices: [u8], time: Duration) {
+fn Model.read_together(edit self, edit heap: SecretHeap, choices: [Choice], time: Duration) {
   values = choices.filter_map(choice => @pick(choice))
   handles = values.map(value => value.handle)
   are_found = @call_on(handles, () => {
@@ -427,12 +379,18 @@ fn Model.read_together(edit self, edit heap: SecretHeap, choices: [u8], time: Du
   if are_found { @lend(handles, :to_read(time)) }
 }
 
-fn Model.wait(edit self, time: Duration) {
+fn Model.wait(edit self, pause: Pause) {
+  time = match pause {
+    :until_next_deadline => @next_deadline() else 0s
+    :one_second => 1s
+    :three_seconds => 3s
+  }
+
   _ = tasks.sleep(time)
   @now += time
 }
 
-fn Model.forget(edit self, edit heap: SecretHeap, choice: u8?) {
+fn Model.forget(edit self, edit heap: SecretHeap, choice: Choice?) {
   // What's about to be dropped has to be right too.
   @check_audit(heap)
   if choice is some(n) {
@@ -539,94 +497,19 @@ fn run(steps: [Step]) {
 
 test "the heap agrees with a plain list" (steps: List<Step>) { run(steps) }
 
-fn random_length(edit rng: random.Rng) -> Length {
-  n = u8(rng.below(256))
-  match rng.below(10) {
-    0..=4 => :short(n)
-    5..=8 => :medium(n)
-    else => :long(n)
-  }
-}
+// Generated lists are short, so each mix of steps gets long runs too.
+fn run_long(mix: Mix, steps: Size) { run(random_steps(mix, steps, seed: each(1..=24))) }
 
-fn random_step(edit rng: random.Rng) -> Step {
-  length = random_length(edit rng)
-  choice = u8(rng.below(256))
-  match rng.below(40) {
-    0..=13 => :store(length, Guest.all[rng.below(5)], Limits {})
-    14..=20 => :resize(choice, length)
-    21..=29 => :free(choice)
-    30..=33 => :overwrite(choice)
-    34..=35 => :read(choice)
-    36..=38 => :read_together(choice, u8(rng.below(256)))
-    else => :limit_locks(choice)
-  }
-}
-
-// Generated lists are short, and seldom keep the heap both full and fragmented.
-test "the heap agrees with a plain list over a long, crowded run" {
-  var rng = random.new(each(1..=8))
-  run(List.filled_by(400, _ => random_step(edit rng)))
-}
-
-// Mixes in the other ways for values to end, which would keep the run above from getting crowded.
-fn random_ending_step(edit rng: random.Rng) -> Step {
-  limits = Limits {
-    seconds: if rng.below(3) == 0 { none } else { rng.below(10) - 1 },
-    uses: if rng.below(2) == 0 { none } else { rng.below(5) - 1 },
-  }
-
-  match rng.below(100) {
-    0..=2 => :free_group(Guest.all[rng.below(5)])
-    3 => :free_all
-    4..=13 => :wait(u8(rng.below(4)))
-    14..=15 => :sweep
-    16..=25 => :store(:short(u8(rng.below(256))), Guest.all[rng.below(5)], limits)
-    26..=33 => :renew(u8(rng.below(256)), rng.below(10) - 1)
-    34..=43 => :read_together(u8(rng.below(256)), u8(rng.below(256)))
-    else => match random_step(edit rng) {
-      :store(length, guest, _) => :store(length, guest, limits)
-      other => other
-    }
-  }
-}
+test "the heap agrees with a plain list over a long, crowded run" { run_long(:crowded, steps: 400) }
 
 test "the heap agrees with a plain list over a long run in which values end in every way" {
-  var rng = random.new(each(1..=8))
-  run(List.filled_by(400, _ => random_ending_step(edit rng)))
-}
-
-// Keeps the heap near a lock limit, where it's hardest to tell whether several secrets will fit.
-fn random_check_in_step(edit rng: random.Rng) -> Step {
-  lengths = List.filled_by(rng.below(5), _ => random_length(edit rng))
-  limits = Limits {
-    seconds: if rng.below(3) == 0 { rng.below(9) } else { none },
-    uses: if rng.below(3) == 0 { rng.below(4) } else { none },
-  }
-
-  match rng.below(20) {
-    0..=7 => :store_together(lengths, Guest.all[rng.below(5)], limits)
-    8..=14 => :free(u8(rng.below(256)))
-    15 => :limit_locks([u8(0), 3, 5, 7, 7][rng.below(5)])  // These are 4, 1, 2, 3 and 3 pages.
-    else => random_ending_step(edit rng)
-  }
+  run_long(:endings, steps: 400)
 }
 
 test "the heap agrees with a plain list over a long run of secrets that are stored together" {
-  var rng = random.new(each(1..=8))
-  run(List.filled_by(400, _ => random_check_in_step(edit rng)))
-}
-
-// Any calls may come between a report and forgetting with it, and it needn't be the latest.
-fn random_reporting_step(edit rng: random.Rng) -> Step {
-  match rng.below(40) {
-    0..=3 => :report
-    4..=7 => :forget(u8(rng.below(256)))
-    8 => :forget(none)
-    else => random_ending_step(edit rng)
-  }
+  run_long(:check_ins, steps: 400)
 }
 
 test "the heap agrees with a plain list over a long run of reports and forgetting" {
-  var rng = random.new(each(1..=8))
-  run(List.filled_by(200, _ => random_reporting_step(edit rng)))
+  run_long(:reports, steps: 200)
 }

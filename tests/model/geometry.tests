@@ -2,6 +2,7 @@
 // change both.
 
 pub const page = 4096
+pub const page_count = 4
 
 // The addresses from `start` up to but not including `end`.
 pub data Area { start: Int, end: Int }
