@@ -1,179 +1,42 @@
 // Runs the heap beside a plain list of byte strings, and inspects the whole region after each step.
+// The list is in model/state.tests, and this file takes each step in both.
 
-import secretheap { AuditEntry, Ending, Exposure, Handle, HeapError, SecretHeap }
-import secretheap {
-  address_of, duplicate, has_open_page, is_page_locked, page_openings, raw_region,
-}
+import secretheap { Handle, HeapError, SecretHeap, address_of, duplicate, raw_region }
 import tasks
-import ./model/geometry { Area, Pages, page, page_count, space_for }
-import ./model/places { Neighbor, Surroundings }
+import ./model/geometry { Area, page_count, space_for }
+import ./model/state { Model, Report, Stored }
 import ./model/steps { Choice, Guest, Limits, Mix, Pause, Seconds, Step, random_steps }
 
-data Stored {
-  handle: Handle,
-  bytes: List<u8>,
-  guest: Guest,
-  start: Int,
-  uses_left: Int?,
-  exposed: Exposure = Exposure {},
-  accessed: Exposure = Exposure {},
-  ending: Ending? = none,
-}
+fn run(steps: [Step]) {
+  var heap = SecretHeap(page_count), model = Model {}
+  for number, step in steps {
+    model.take_step(edit heap, step, number)
+    model.inspect(heap)
+  }
 
-// An audit, and the values that had ended when it was taken.
-data Report { entries: List<AuditEntry>, ended: List<Handle> }
-
-// Why pages are opened. In these tests, only a read takes any time.
-type Opening = to_read(Duration) | to_write
-
-fn Opening.time(self) -> Duration {
-  if self is :to_read(time) { time } else { 0s }
-}
-
-type Model {
-  live: List<Stored> = [],
-  freed: List<Stored> = [],
-  forgotten: List<Handle> = [],
-  reports: List<Report> = [Report { entries: [], ended: [] }],
-  lock_limit: Int = page_count,
-  now: Duration = 0s,
-  deadlines: List<(Handle, Duration)> = [],  // These are in the order that they were set.
-
-  // How often each page should have been opened, and how often for writing.
-  page_openings: List<(Int, Int)> = List.filled(page_count, (0, 0)),
-}
-
-// It has no zeros, so any byte that's left behind shows, and it isn't uniform, so a shift does.
-fn secret_bytes(size: Size, salt: Int) -> List<u8> {
-  pattern = List.filled_by(251, i => u8(1 + (i + salt) % 255))
-  copy pattern.repeat(size / 251 + 1)[..size]
-}
-
-fn zeros_for(bytes: [u8]) -> List<u8> { List.filled(bytes.size, u8(0)) }
-
-fn Stored.area(self) -> Area { Area.of_value(@start, @bytes.size) }
-
-fn Stored.pages(self) -> Pages { @area().pages() }
-
-fn Stored.is_on(self, open: [Pages]) -> Bool { open.any(pages => @area().is_on(pages)) }
-
-fn add_opening(edit exposure: Exposure, opening: Opening) {
-  exposure.openings += 1
-  exposure.time += opening.time()
-}
-
-fn Model.count_opening(edit self, open: [Pages], opening: Opening) {
-  for number in 0..page_count {
-    if open.any(pages => pages.has(number)) {
-      @page_openings[number].0 += 1
-      @page_openings[number].1 += Int(opening is :to_write)
-    }
+  model.check_audit(heap)
+  for value in model.freed {
+    expect heap.size_of(value.handle) fails HeapError.already_freed
   }
 }
 
-fn Model.open(edit self, open: [Pages], opening: Opening) {
-  @count_opening(open, opening)
-  for edit value in @live {
-    if value.is_on(open) { add_opening(edit value.exposed, opening) }
-  }
+test "the heap agrees with a plain list" (steps: List<Step>) { run(steps) }
+
+// Generated lists are short, so each mix of steps gets long runs too.
+fn run_long(mix: Mix, steps: Size) { run(random_steps(mix, steps, seed: each(1..=24))) }
+
+test "the heap agrees with a plain list over a long, crowded run" { run_long(:crowded, steps: 400) }
+
+test "the heap agrees with a plain list over a long run in which values end in every way" {
+  run_long(:endings, steps: 400)
 }
 
-fn Model.position_of(self, handle: Handle) -> Size {
-  @live.find_where(value => value.handle == handle) else panic("it has ended already")
+test "the heap agrees with a plain list over a long run of secrets that are stored together" {
+  run_long(:check_ins, steps: 400)
 }
 
-fn Model.access(edit self, handles: [Handle], opening: Opening) {
-  positions = handles.map(handle => @position_of(handle))
-  @open(positions.map(at => @live[at].pages()), opening)
-  @now += opening.time()
-  for at in Set.of(positions) { add_opening(edit @live[at].accessed, opening) }
-}
-
-// A read or a write, which takes a use, unlike the access that stores a value.
-fn Model.lend(edit self, handles: [Handle], opening: Opening) {
-  @access(handles, opening)
-  for handle in Set.of(handles) {
-    at = @position_of(handle)
-    @live[at].uses_left = @live[at].uses_left.map(count => count - 1)
-    if @live[at].uses_left == 0 { @end(handle, :used_up) }
-  }
-}
-
-// Each move is an opening of the old and new pages. That gives an exact count for the values that
-// stayed. For one that moved, the count depends on the order of the moves, so it only has limits.
-// `written` is what the same request opened afterward, which the caller goes on to record.
-fn Model.follow_moves(edit self, heap: SecretHeap, written: [Pages]) {
-  var moves = List<[Pages; 2]>()
-  for value in @live {
-    start = address_of(heap, value.handle)
-    if start != value.start {
-      moves.push([value.pages(), Area.of_value(start, value.bytes.size).pages()])
-    }
-  }
-
-  if moves.is_empty() { return }
-  for move in moves { @count_opening(move, :to_write) }
-  audit = heap.audit()
-  for edit value in @live {
-    start = address_of(heap, value.handle)
-    if start == value.start {
-      value.exposed.openings += moves.count(move => value.is_on(move))
-    } else {
-      entry = audit.first_where(it => it.handle == value.handle) else panic("it's not audited")
-      value.start = start
-      reported = entry.exposed.openings - Int(value.is_on(written))
-      expect 1 <= reported - value.exposed.openings <= moves.size
-      value.exposed.openings = reported
-    }
-  }
-}
-
-fn Model.used_pages(self) -> List<Bool> {
-  List.filled_by(page_count, n => @live.any(value => value.is_on([Pages.only(n)])))
-}
-
-// A page is wiped as it's unlocked.
-fn Model.unlock_emptied(edit self, was_used: [Bool]) {
-  for n, is_used in @used_pages() {
-    if was_used[n] and not is_used { @open([Pages.only(n)], :to_write) }
-  }
-}
-
-fn Model.end(edit self, handle: Handle, ending: Ending) {
-  at = @position_of(handle)
-  was_used = @used_pages()
-  @open([@live[at].pages()], :to_write)
-  @freed.push(Stored { ..@live.remove(at), ending })
-  @deadlines.retain(((other, _)) => other != handle)
-  @unlock_emptied(was_used)
-}
-
-fn Model.set_deadline(edit self, handle: Handle, lifetime: Duration) {
-  @deadlines.retain(((other, _)) => other != handle)
-  @deadlines.push((handle, @now + lifetime))
-}
-
-fn Model.next_deadline(self) -> Duration? { @deadlines.map(it => max(it.1 - @now, 0s)).min() }
-
-fn Model.expire(edit self) -> Size {
-  due = @deadlines.filter(((_, deadline)) => deadline <= @now).sorted_by(it => it.1)
-  for (handle, deadline) in due { @end(handle, :expired(@now - deadline)) }
-  due.size
-}
-
-fn Model.free_where(edit self, is_chosen: fn(Stored) -> Bool) -> Size {
-  _ = @expire()
-  chosen = @live.filter(is_chosen).sorted_by(value => value.start)
-  for value in chosen { @end(value.handle, :freed) }
-  chosen.size
-}
-
-fn Model.room(self) -> Int {
-  page_count * page - @live.sum(value => space_for(value.bytes.size))
-}
-
-fn Model.pick(self, choice: Choice) -> Stored? {
-  if @live.is_empty() { none } else { @live[Int(choice) % @live.size] }
+test "the heap agrees with a plain list over a long run of reports and forgetting" {
+  run_long(:reports, steps: 200)
 }
 
 fn Model.take_step(edit self, edit heap: SecretHeap, step: Step, salt: Int) {
@@ -203,48 +66,6 @@ fn Model.take_step(edit self, edit heap: SecretHeap, step: Step, salt: Int) {
     }
     :report => @reports.push(Report { entries: heap.audit(), ended: @freed.map(it => it.handle) })
     :forget(choice) => @forget(edit heap, choice)
-  }
-}
-
-fn refusal_of(call: fn() fails HeapError) -> HeapError? {
-  call() catch refusal { return refusal }
-  none
-}
-
-// Follows the start of a call that named these values, and says whether it found them all. It has
-// to have failed with :already_freed exactly if one of them was due.
-fn Model.finds(edit self, handles: [Handle], refusal: HeapError?) -> Bool {
-  _ = @expire()
-  are_live = handles.all(handle => @live.any(value => value.handle == handle))
-  expect are_live == (refusal != :already_freed)
-  are_live
-}
-
-// Makes a call that has no other reason to fail, and says whether it found these values.
-fn Model.call_on(edit self, handles: [Handle], call: fn() fails HeapError) -> Bool {
-  refusal = refusal_of(call)
-  expect refusal is none | some(:already_freed)
-  @finds(handles, refusal)
-}
-
-// Follows the start of a call that was given these limits, and says whether they're allowed. It has
-// to have failed with :limit_not_positive exactly if they aren't.
-fn Model.allows(edit self, limits: Limits, refusal: HeapError?) -> Bool {
-  _ = @expire()
-  expect limits.are_refused() == (refusal == :limit_not_positive)
-  not limits.are_refused()
-}
-
-// Checks that a request for `extra` more bytes was granted exactly if they fit. Only a system that
-// grants fewer locks than the allowance may refuse it otherwise.
-fn Model.check_grant(self, heap: SecretHeap, extra: Int, refusal: HeapError?) {
-  if refusal is none {
-    locked_before = @used_pages().count(x => x)
-    expect extra <= @room() and heap.locked_pages() <= max(locked_before, @lock_limit)
-  } else {
-    expect refusal == if extra > @room() { HeapError.allowance_used_up } else { :lock_refused }
-    expect extra > @room() or @lock_limit < page_count
-    expect raw_region(heap) == @region()[..]
   }
 }
 
@@ -405,111 +226,56 @@ fn Model.forget(edit self, edit heap: SecretHeap, choice: Choice?) {
   @check_audit(heap)
 }
 
-fn Model.surroundings(self, guest: Guest, old_place: Area?) -> Surroundings {
-  others = @live.filter(it => it.area() != old_place)
-  Surroundings {
-    neighbors: others.map(it => Neighbor { area: it.area(), is_stranger: it.guest != guest }),
-    is_locked: @used_pages(),
-    lock_limit: @lock_limit,
-    old_place,
+fn refusal_of(call: fn() fails HeapError) -> HeapError? {
+  call() catch refusal { return refusal }
+  none
+}
+
+// Follows the start of a call that named these values, and says whether it found them all. It has
+// to have failed with :already_freed exactly if one of them was due.
+fn Model.finds(edit self, handles: [Handle], refusal: HeapError?) -> Bool {
+  _ = @expire()
+  are_live = handles.all(handle => @live.any(value => value.handle == handle))
+  expect are_live == (refusal != :already_freed)
+  are_live
+}
+
+// Makes a call that has no other reason to fail, and says whether it found these values.
+fn Model.call_on(edit self, handles: [Handle], call: fn() fails HeapError) -> Bool {
+  refusal = refusal_of(call)
+  expect refusal is none | some(:already_freed)
+  @finds(handles, refusal)
+}
+
+// Follows the start of a call that was given these limits, and says whether they're allowed. It has
+// to have failed with :limit_not_positive exactly if they aren't.
+fn Model.allows(edit self, limits: Limits, refusal: HeapError?) -> Bool {
+  _ = @expire()
+  expect limits.are_refused() == (refusal == :limit_not_positive)
+  not limits.are_refused()
+}
+
+// Checks that a request for `extra` more bytes was granted exactly if they fit. Only a system that
+// grants fewer locks than the allowance may refuse it otherwise.
+fn Model.check_grant(self, heap: SecretHeap, extra: Int, refusal: HeapError?) {
+  if refusal is none {
+    locked_before = @used_pages().count(x => x)
+    expect extra <= @room() and heap.locked_pages() <= max(locked_before, @lock_limit)
+  } else {
+    expect refusal == if extra > @room() { HeapError.allowance_used_up } else { :lock_refused }
+    expect extra > @room() or @lock_limit < page_count
+    expect raw_region(heap) == @region()[..]
   }
 }
 
-// If there was a gap for a value, it went in one of the best, and no other value moved. If not,
-// everything happened within one of the best runs of pages.
-fn Model.check_place(self, heap: SecretHeap, handle: Handle, size: Size, around: Surroundings) {
-  place = Area.of_value(address_of(heap, handle), size)
-  moved = @live.filter(it => it.handle != handle and address_of(heap, it.handle) != it.start)
-  best_gaps = around.best_gaps(place.size())
-  if not best_gaps.is_empty() {
-    expect best_gaps.any(gap => place.is_within(gap)) and moved.is_empty()
-    return
-  }
-
-  // Under a lock limit, a larger value may take any gap.
-  if size > page and @lock_limit < page_count and moved.is_empty() { return }
-
-  var touched: List<Area> = [place]
-  for value in moved {
-    touched.push(value.area())
-    touched.push(Stored { ..value, start: address_of(heap, value.handle) }.area())
-  }
-
-  expect around.best_runs(place.size()).any(run => touched.all(area => area.is_within(run)))
+fn Model.pick(self, choice: Choice) -> Stored? {
+  if @live.is_empty() { none } else { @live[Int(choice) % @live.size] }
 }
 
-fn Model.region(self) -> List<u8> {
-  var region = List.filled(page_count * page, u8(0))
-  for value in @live {
-    region[value.start..value.start + value.bytes.size].copy_from(value.bytes)
-  }
-
-  region
+// It has no zeros, so any byte that's left behind shows, and it isn't uniform, so a shift does.
+fn secret_bytes(size: Size, salt: Int) -> List<u8> {
+  pattern = List.filled_by(251, i => u8(1 + (i + salt) % 255))
+  copy pattern.repeat(size / 251 + 1)[..size]
 }
 
-// The region holds each live value once and zeros elsewhere, and just the pages in use are locked.
-fn Model.inspect(self, heap: SecretHeap) {
-  is_used = @used_pages()
-  var next_free = 0
-  for value in @live.sorted_by(value => address_of(heap, value.handle)) {
-    start = address_of(heap, value.handle)
-    expect start == value.start
-    expect start >= next_free and heap.size_of(value.handle) == value.bytes.size
-    next_free = start + space_for(value.bytes.size)
-  }
-
-  expect raw_region(heap) == @region()[..]
-  expect List.filled_by(page_count, n => is_page_locked(heap, n)) == is_used
-  expect heap.free_bytes() == @room() and not has_open_page(heap)
-  expect page_openings(heap) == @page_openings and heap.locked_pages() == is_used.count(x => x)
-
-  blank = List.filled(is_used.count(x => not x) * page, u8(0))
-  expect heap.swap_image() == blank and heap.crash_dump() == blank
-  expect heap.time_to_next_deadline() == @next_deadline()
-}
-
-fn Model.check_audit(self, heap: SecretHeap) {
-  audit = heap.audit()
-  remembered = @freed.filter(value => not @forgotten.has(value.handle))
-  for (values, is_freed) in [(@live[..], false), (remembered[..], true)] {
-    reported = audit.filter(entry => entry.is_freed == is_freed)
-    expect reported.size == values.size
-    for value in values {
-      entry = reported.first_where(it => it.handle == value.handle) else panic("it's not audited")
-      expect entry.exposed == value.exposed and entry.accessed == value.accessed
-      expect entry.group == value.guest.group() and entry.ending == value.ending
-    }
-  }
-}
-
-fn run(steps: [Step]) {
-  var heap = SecretHeap(page_count), model = Model {}
-  for number, step in steps {
-    model.take_step(edit heap, step, number)
-    model.inspect(heap)
-  }
-
-  model.check_audit(heap)
-  for value in model.freed {
-    expect heap.size_of(value.handle) fails HeapError.already_freed
-  }
-}
-
-test "the heap agrees with a plain list" (steps: List<Step>) { run(steps) }
-
-// Generated lists are short, so each mix of steps gets long runs too.
-fn run_long(mix: Mix, steps: Size) { run(random_steps(mix, steps, seed: each(1..=24))) }
-
-test "the heap agrees with a plain list over a long, crowded run" { run_long(:crowded, steps: 400) }
-
-test "the heap agrees with a plain list over a long run in which values end in every way" {
-  run_long(:endings, steps: 400)
-}
-
-test "the heap agrees with a plain list over a long run of secrets that are stored together" {
-  run_long(:check_ins, steps: 400)
-}
-
-test "the heap agrees with a plain list over a long run of reports and forgetting" {
-  run_long(:reports, steps: 200)
-}
+fn zeros_for(bytes: [u8]) -> List<u8> { List.filled(bytes.size, u8(0)) }
