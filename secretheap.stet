@@ -1,10 +1,13 @@
 // A heap for door codes, passwords and other values that must never reach swap space or a crash
 // dump. It packs them into a small allowance of locked pages in a simulated memory system, opens a
 // page only for the length of an access, and wipes every byte that it leaves behind.
+//
+// This file has every call and type that a program can use. The parts below have their helpers.
 
 pub module
 
-part inner/auditing, inner/ending, inner/fitting, inner/lending, inner/moving, inner/rules
+part inner/auditing, inner/ending, inner/fitting, inner/lending, inner/making, inner/moving
+part inner/rules, inner/values
 
 import clock { random_id }
 import idmap { Id, IdMap }
@@ -51,17 +54,26 @@ HeapError is Shown {
   }
 }
 
-type Value {
-  span: Span,  // The bytes past `size` are zeros.
-  size: Size,
-  group: Group,
-  label: Text,
-  serial: Int,  // How many values were made before this one.
-  accessed: Meter = Meter(),
-  meter_offset: Exposure = Exposure {},  // The value's exposure, less its span's meter reading.
-} where size <= span.size() and span.size() % grain == 0
+pub type Ending =
+  | freed
+  | expired(Duration)  // How long after the value's deadline the call that wiped it began.
+  | used_up
 
-type Uses = Int where it > 0
+pub data AuditEntry {
+  handle: Handle,
+  label: Text,
+  group: Group,
+  is_freed: Bool,  // This is true however the value ended.
+
+  // Whenever a page that the value was on was open, whether to access, move or wipe any value.
+  exposed: Exposure,
+
+  // The part of that which was this value's own accesses, including the one that stored it.
+  accessed: Exposure,
+
+  // This is none until the value is wiped, even if it's overdue.
+  ending: Ending? = none,
+}
 
 // It's unique, so an assignment can't copy the secrets.
 pub unique type SecretHeap {
@@ -336,6 +348,79 @@ pub fn SecretHeap.free(edit self, handle: Handle) fails HeapError uses Clock {
   @end_value(handle.id, :freed)
 }
 
+// Frees a group's values, as at checkout, and returns how many there were.
+pub fn SecretHeap.free_group(edit self, group: Group) -> Size uses Clock {
+  claim @was_timed(old self, none)
+  claim every id: Id<Value> {
+    @was_swept(old self, id) or ((old @values).get(id)?.group == group and @is_gone(id))
+  }
+
+  @sweep()
+  ids = @layout.starts_of(group).map(start => @starting_at[start / grain])
+  if ids.any(id => @values.at(id).group != group) {
+    panic("the layout named another group's value")
+  }
+
+  @free_each(ids)
+}
+
+// Frees every value, as at shutdown, and returns how many there were. The heap stays usable.
+pub fn SecretHeap.free_all(edit self) -> Size uses Clock {
+  claim @was_timed(old self, none)
+  claim every id: Id<Value> { not @values.has(id) }
+
+  @sweep()
+  @free_each(@values.ids().sorted_by(id => @values.at(id).span.start))
+}
+
+// Wipes the values that are due, and returns how many there were. Every call that makes, accesses,
+// resizes, renews or frees values begins with this, so only an idle program needs to call it.
+pub fn SecretHeap.sweep(edit self) -> ignorable Size uses Clock {
+  claim @was_timed(old self, none)
+  claim @has_only_swept(old self)
+  claim result == old @values.size() - @values.size()
+
+  // Reading the clock would be a large part of a short call's time.
+  if @deadlines.first() is none { 0 } else { @expire(current_instant()) }
+}
+
+// How long until a sweep has something to wipe, or none if no value has a deadline.
+pub fn SecretHeap.time_to_next_deadline(self) -> Duration? uses Clock {
+  (deadline, _) = try @deadlines.first()
+  max(deadline - current_instant(), 0) * 1us
+}
+
+// Reports on every value, oldest first. That includes freed ones, until `forget_freed` is called.
+pub fn SecretHeap.audit(self) -> List<AuditEntry> {
+  var entries = copy @freed
+  for id in @values.ids() { entries.push(@audit_entry(id, ending: none)) }
+  entries.sort_by_int(entry => entry.handle.serial)
+  entries
+}
+
+// Drops the values that `report` shows as ended from later audits. Until then, each keeps an entry
+// in ordinary memory. With no report, this drops all that have ended, even if no audit showed that.
+pub fn SecretHeap.forget_freed(edit self, report: [AuditEntry]? = none) {
+  // No entry is lost unless the report shows that its value had ended.
+  claim if report is some(shown) {
+    every entry in old @freed { @freed.has(entry) or shows_ended(shown, entry.handle) }
+  }
+
+  // The entries that remain are as they were, and none has been dealt with.
+  claim every entry in @freed {
+    (old @freed).has(entry) and report is some(shown) and not shows_ended(shown, entry.handle)
+  }
+
+  claim every id: Id<Value> { @is_untouched(old self, id) }
+
+  if report is some(shown) {
+    ended = Set.of(shown.filter_map(entry => if entry.is_freed { entry.handle } else { none }))
+    @freed.retain(entry => not ended.has(entry.handle))
+  } else {
+    @freed.clear()
+  }
+}
+
 pub fn SecretHeap.size_of(self, handle: Handle) -> Size fails HeapError {
   claim if @value_of(handle) is some(value) { succeeds and result == value.size } else { fails }
 
@@ -368,144 +453,4 @@ pub fn SecretHeap.set_lock_limit(edit self, pages: Size) {
   claim every id: Id<Value> { @is_untouched(old self, id) }
 
   @vault.set_lock_limit(pages)
-}
-
-fn SecretHeap.value(self, handle: Handle) -> read Value {
-  if handle.heap != @identity { fail HeapError.wrong_heap }
-  @values.get(handle.id) else fail HeapError.already_freed
-}
-
-// Makes a value of zeros, with limits that have been checked. If this fails, nothing has changed.
-fn SecretHeap.make_value(
-  edit self,
-  size: Size,
-  group: Group,
-  label: Str,
-  deadline: Instant?,
-  uses: Int?,
-) -> Handle fails HeapError {
-  claim @stays_sound(old self) and not (fails :limit_not_positive)
-  claim if fails { identical(self, SecretHeap { ..old self, layout: @layout }) }
-  claim if succeeds {
-    @value_of(result)?.size == size and not (old @values).has(result.id)
-  }
-
-  claim if succeeds and (old self).is_tidy() {
-    @has_added(old self, result, repeated_byte(0, size))
-  }
-
-  claim if succeeds {
-    every id: Id<Value> { id == result.id or @keeps_value(old self, id) }
-  }
-
-  claim if succeeds and (old self).has_no_stray_limits() {
-    @deadlines.of(result.id) == deadline and @uses_left.get(result.id) == uses
-  }
-
-  needed = footprint(size)
-  if needed > @free_bytes() { fail HeapError.allowance_used_up }
-  span = @find_place(needed, group) else {
-    run = @layout.where_to_slide(needed, group, @vault.memory) else fail HeapError.lock_refused
-    @open_gap_in(run, needed)
-  }
-
-  prove if (old self).is_tidy() { @is_tidy() and @has_contents_of(old self, except: none) }
-  handle = @add_value(span, size, group, label)
-  if deadline is some(instant) { @deadlines.set(handle.id, instant) }
-  if uses is some(count) { @uses_left[handle.id] = count }
-  handle
-}
-
-// Moves a secret into a new value of the same size.
-fn SecretHeap.fill_from(edit self, handle: Handle, edit source: [u8]) fails HeapError {
-  proved require @has(handle)
-
-  claim succeeds and is_zeros(source) and @stays_sound(old self)
-  claim @has_places_of(old self, except: none)
-  claim if (old self).is_tidy() {
-    @contents_of(handle) == old source and @has_contents_of(old self, except: handle.id)
-  }
-
-  // `write` would take a use, and could find that a very short lifetime is already over.
-  @lend_to_edit(handle, (edit bytes) => bytes.copy_from(source))
-  wipe_bytes(edit source)
-}
-
-// Returns a free span on pages that are ready for a secret, or none if values have to move first.
-fn SecretHeap.find_place(edit self, size: Size, group: Group, old_place: Span? = none) -> Span? {
-  claim if result is some(span) { span.size() == size } else { identical(@vault, old @vault) }
-  claim @vault.memory.bytes == old @vault.memory.bytes
-    and @vault.opened_only(old @vault, [], :closed)
-  claim identical(@layout.occupancy, old @layout.occupancy)
-
-  can_lock = @vault.memory.spare_locks() > 0
-  span = try @layout.choose(size, group, can_lock, old_place)
-  if @vault.guard(span) { span } else { none }
-}
-
-// The span is outside every value, so the new one starts as zeros with no page opened.
-fn SecretHeap.add_value(edit self, span: Span, size: Size, group: Group, label: Str) -> Handle {
-  claim if (old self).is_metered() { @is_metered() }
-  claim if (old self).is_tidy() {
-    @is_tidy() and @has_added(old self, result, repeated_byte(0, size))
-  }
-
-  serial = @made_count
-  @made_count += 1
-  id = @values.add(Value { span, size, group, label, serial })
-  @move_in(id, span)
-  prove if (old self).is_tidy() { @is_blank(span.start, span.end) }
-  Handle { heap: @identity, id, serial }
-}
-
-// Records that a value is now at this span. Its bytes are the caller's job, as in `move_out`.
-fn SecretHeap.move_in(edit self, id: Id<Value>, span: Span) {
-  claim if (old self).is_metered() { @is_metered() }
-  claim identical(@vault, old @vault) and @has_places_of(old self, except: id)
-  claim @has_put(old self, id, span)
-  claim @layout.occupancy.has_marked(old @layout.occupancy, span, is_taken: true)
-
-  edit value = @values.at(id)
-  value.span = span
-  value.meter_offset = value.meter_offset.minus(@meters.reading(span))
-  @meters.watch(span)
-  @layout.add(span, value.group)
-  @starting_at[span.start / grain] = id
-}
-
-fn SecretHeap.move_out(edit self, id: Id<Value>) {
-  claim if (old self).is_metered() { @is_metered() }
-  claim identical(@vault, old @vault) and @has_places_of(old self, except: none)
-  claim (old @values).get(id) is some(value)
-    and @layout.occupancy.has_marked(old @layout.occupancy, value.span, is_taken: false)
-
-  edit value = @values.at(id)
-  value.meter_offset = value.meter_offset.plus(@meters.reading(value.span))
-  @meters.stop_watching(value.span)
-  @layout.remove(value.span, value.group)
-}
-
-fn SecretHeap.wipe(edit self, span: Span) {
-  claim if (old self).is_metered() { @is_metered() }
-  claim @vault.has_wiped(old @vault, span) and @has_places_of(old self, except: none)
-
-  @opening([span], [], (edit vault) => vault.wipe(span))
-}
-
-fn SecretHeap.give_back_empty_pages(edit self, vacated: Span) {
-  claim if (old self).is_metered() { @is_metered() }
-  claim if (old self).is_tidy() { @is_tidy() and @has_contents_of(old self, except: none) }
-  claim @has_places_of(old self, except: none) and @has_only_wiped(old self)
-
-  for page in vacated.first_page()..=vacated.last_page() { @give_back_if_empty(page) }
-}
-
-// No value is on the page, so opening it exposes none, but the meters count every opening.
-fn SecretHeap.give_back_if_empty(edit self, page: Size) {
-  claim if (old self).is_metered() { @is_metered() }
-  claim if (old self).is_tidy() { @is_tidy() and @has_contents_of(old self, except: none) }
-  claim @has_places_of(old self, except: none) and @has_only_wiped(old self)
-
-  if not @layout.occupancy.is_page_empty(page) { return }
-  @opening([Span.of_page(page)], [], (edit vault) => vault.give_back(page))
 }

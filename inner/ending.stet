@@ -1,48 +1,6 @@
-// Ends values. However one ends, it goes the same way.
+// Ends values, and wipes what they leave. However one ends, it goes the same way.
 
 part of secretheap
-
-// Wipes the values that are due, and returns how many there were. Every call that makes, accesses,
-// resizes, renews or frees values begins with this, so only an idle program needs to call it.
-pub fn SecretHeap.sweep(edit self) -> ignorable Size uses Clock {
-  claim @was_timed(old self, none)
-  claim @has_only_swept(old self)
-  claim result == old @values.size() - @values.size()
-
-  // Reading the clock would be a large part of a short call's time.
-  if @deadlines.first() is none { 0 } else { @expire(current_instant()) }
-}
-
-// How long until a sweep has something to wipe, or none if no value has a deadline.
-pub fn SecretHeap.time_to_next_deadline(self) -> Duration? uses Clock {
-  (deadline, _) = try @deadlines.first()
-  max(deadline - current_instant(), 0) * 1us
-}
-
-// Frees every value, as at shutdown, and returns how many there were. The heap stays usable.
-pub fn SecretHeap.free_all(edit self) -> Size uses Clock {
-  claim @was_timed(old self, none)
-  claim every id: Id<Value> { not @values.has(id) }
-
-  @sweep()
-  @free_each(@values.ids().sorted_by(id => @values.at(id).span.start))
-}
-
-// Frees a group's values, as at checkout, and returns how many there were.
-pub fn SecretHeap.free_group(edit self, group: Group) -> Size uses Clock {
-  claim @was_timed(old self, none)
-  claim every id: Id<Value> {
-    @was_swept(old self, id) or ((old @values).get(id)?.group == group and @is_gone(id))
-  }
-
-  @sweep()
-  ids = @layout.starts_of(group).map(start => @starting_at[start / grain])
-  if ids.any(id => @values.at(id).group != group) {
-    panic("the layout named another group's value")
-  }
-
-  @free_each(ids)
-}
 
 // Begins a call that makes values, and returns their deadline if they have a lifetime.
 fn SecretHeap.sweep_and_check_limits(edit self, lifetime: Duration?, uses: Int?) -> Instant?
@@ -137,4 +95,29 @@ fn SecretHeap.end_value(edit self, id: Id<Value>, ending: Ending) {
   @uses_left.swap_remove(id)
   prove if (old self).is_tidy() { @is_tidy() and @has_contents_of(old self, except: id) }
   @give_back_empty_pages(span)
+}
+
+fn SecretHeap.wipe(edit self, span: Span) {
+  claim if (old self).is_metered() { @is_metered() }
+  claim @vault.has_wiped(old @vault, span) and @has_places_of(old self, except: none)
+
+  @opening([span], [], (edit vault) => vault.wipe(span))
+}
+
+fn SecretHeap.give_back_empty_pages(edit self, vacated: Span) {
+  claim if (old self).is_metered() { @is_metered() }
+  claim if (old self).is_tidy() { @is_tidy() and @has_contents_of(old self, except: none) }
+  claim @has_places_of(old self, except: none) and @has_only_wiped(old self)
+
+  for page in vacated.first_page()..=vacated.last_page() { @give_back_if_empty(page) }
+}
+
+// No value is on the page, so opening it exposes none, but the meters count every opening.
+fn SecretHeap.give_back_if_empty(edit self, page: Size) {
+  claim if (old self).is_metered() { @is_metered() }
+  claim if (old self).is_tidy() { @is_tidy() and @has_contents_of(old self, except: none) }
+  claim @has_places_of(old self, except: none) and @has_only_wiped(old self)
+
+  if not @layout.occupancy.is_page_empty(page) { return }
+  @opening([Span.of_page(page)], [], (edit vault) => vault.give_back(page))
 }

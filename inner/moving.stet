@@ -139,3 +139,30 @@ fn SecretHeap.move_bytes(edit self, source: Span, target: Span) {
 
   @opening([source, target], [], (edit vault) => vault.move(source, target))
 }
+
+// Records that a value is now at this span. Its bytes are the caller's job, as in `move_out`.
+fn SecretHeap.move_in(edit self, id: Id<Value>, span: Span) {
+  claim if (old self).is_metered() { @is_metered() }
+  claim identical(@vault, old @vault) and @has_places_of(old self, except: id)
+  claim @has_put(old self, id, span)
+  claim @layout.occupancy.has_marked(old @layout.occupancy, span, is_taken: true)
+
+  edit value = @values.at(id)
+  value.span = span
+  value.meter_offset = value.meter_offset.minus(@meters.reading(span))
+  @meters.watch(span)
+  @layout.add(span, value.group)
+  @starting_at[span.start / grain] = id
+}
+
+fn SecretHeap.move_out(edit self, id: Id<Value>) {
+  claim if (old self).is_metered() { @is_metered() }
+  claim identical(@vault, old @vault) and @has_places_of(old self, except: none)
+  claim (old @values).get(id) is some(value)
+    and @layout.occupancy.has_marked(old @layout.occupancy, value.span, is_taken: false)
+
+  edit value = @values.at(id)
+  value.meter_offset = value.meter_offset.plus(@meters.reading(value.span))
+  @meters.stop_watching(value.span)
+  @layout.remove(value.span, value.group)
+}

@@ -1,0 +1,86 @@
+// Makes new values.
+
+part of secretheap
+
+// Makes a value of zeros, with limits that have been checked. If this fails, nothing has changed.
+fn SecretHeap.make_value(
+  edit self,
+  size: Size,
+  group: Group,
+  label: Str,
+  deadline: Instant?,
+  uses: Int?,
+) -> Handle fails HeapError {
+  claim @stays_sound(old self) and not (fails :limit_not_positive)
+  claim if fails { identical(self, SecretHeap { ..old self, layout: @layout }) }
+  claim if succeeds {
+    @value_of(result)?.size == size and not (old @values).has(result.id)
+  }
+
+  claim if succeeds and (old self).is_tidy() {
+    @has_added(old self, result, repeated_byte(0, size))
+  }
+
+  claim if succeeds {
+    every id: Id<Value> { id == result.id or @keeps_value(old self, id) }
+  }
+
+  claim if succeeds and (old self).has_no_stray_limits() {
+    @deadlines.of(result.id) == deadline and @uses_left.get(result.id) == uses
+  }
+
+  needed = footprint(size)
+  if needed > @free_bytes() { fail HeapError.allowance_used_up }
+  span = @find_place(needed, group) else {
+    run = @layout.where_to_slide(needed, group, @vault.memory) else fail HeapError.lock_refused
+    @open_gap_in(run, needed)
+  }
+
+  prove if (old self).is_tidy() { @is_tidy() and @has_contents_of(old self, except: none) }
+  handle = @add_value(span, size, group, label)
+  if deadline is some(instant) { @deadlines.set(handle.id, instant) }
+  if uses is some(count) { @uses_left[handle.id] = count }
+  handle
+}
+
+// Moves a secret into a new value of the same size.
+fn SecretHeap.fill_from(edit self, handle: Handle, edit source: [u8]) fails HeapError {
+  proved require @has(handle)
+
+  claim succeeds and is_zeros(source) and @stays_sound(old self)
+  claim @has_places_of(old self, except: none)
+  claim if (old self).is_tidy() {
+    @contents_of(handle) == old source and @has_contents_of(old self, except: handle.id)
+  }
+
+  // `write` would take a use, and could find that a very short lifetime is already over.
+  @lend_to_edit(handle, (edit bytes) => bytes.copy_from(source))
+  wipe_bytes(edit source)
+}
+
+// Returns a free span on pages that are ready for a secret, or none if values have to move first.
+fn SecretHeap.find_place(edit self, size: Size, group: Group, old_place: Span? = none) -> Span? {
+  claim if result is some(span) { span.size() == size } else { identical(@vault, old @vault) }
+  claim @vault.memory.bytes == old @vault.memory.bytes
+    and @vault.opened_only(old @vault, [], :closed)
+  claim identical(@layout.occupancy, old @layout.occupancy)
+
+  can_lock = @vault.memory.spare_locks() > 0
+  span = try @layout.choose(size, group, can_lock, old_place)
+  if @vault.guard(span) { span } else { none }
+}
+
+// The span is outside every value, so the new one starts as zeros with no page opened.
+fn SecretHeap.add_value(edit self, span: Span, size: Size, group: Group, label: Str) -> Handle {
+  claim if (old self).is_metered() { @is_metered() }
+  claim if (old self).is_tidy() {
+    @is_tidy() and @has_added(old self, result, repeated_byte(0, size))
+  }
+
+  serial = @made_count
+  @made_count += 1
+  id = @values.add(Value { span, size, group, label, serial })
+  @move_in(id, span)
+  prove if (old self).is_tidy() { @is_blank(span.start, span.end) }
+  Handle { heap: @identity, id, serial }
+}
