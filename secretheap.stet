@@ -327,8 +327,8 @@ pub fn SecretHeap.renew(edit self, handle: Handle, lifetime: Duration) fails Hea
       and every id: Id<Value> { id == handle.id or @was_swept(old self, id) }
   }
 
-  deadline = @sweep_and_start(lifetime)
-  _ = @value(handle)
+  deadline = @sweep_and_check_lifetime(lifetime)
+  @check_handle(handle)
   @deadlines.set(handle.id, deadline)
 }
 
@@ -344,7 +344,7 @@ pub fn SecretHeap.free(edit self, handle: Handle) fails HeapError uses Clock {
   claim every id: Id<Value> { id == handle.id or @was_swept(old self, id) }
 
   @sweep()
-  _ = @value(handle)
+  @check_handle(handle)
   @end_value(handle.id, :freed)
 }
 
@@ -390,7 +390,8 @@ pub fn SecretHeap.time_to_next_deadline(self) -> Duration? uses Clock {
   max(deadline - current_instant(), 0) * 1us
 }
 
-// Reports on every value, oldest first. That includes freed ones, until `forget_freed` is called.
+// Reports on every value, oldest first. One that has ended is listed until `forget_freed` drops it,
+// which takes a report that shows it as ended, or a call with no report.
 pub fn SecretHeap.audit(self) -> List<AuditEntry> {
   var entries = copy @freed
   for id in @values.ids() { entries.push(@audit_entry(id, ending: none)) }

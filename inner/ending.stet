@@ -2,17 +2,19 @@
 
 part of secretheap
 
-// Begins a call that makes values, and returns their deadline if they have a lifetime.
+// Begins a call that makes values. It sweeps, refuses a limit of zero or less, and returns their
+// deadline if they have a lifetime.
 fn SecretHeap.sweep_and_check_limits(edit self, lifetime: Duration?, uses: Int?) -> Instant?
     fails HeapError {
   var deadline: Instant? = none
-  if lifetime is some(length) { deadline = @sweep_and_start(length) } else { @sweep() }
+  if lifetime is some(length) { deadline = @sweep_and_check_lifetime(length) } else { @sweep() }
   if uses is some(count) and count <= 0 { fail HeapError.limit_not_positive }
   deadline
 }
 
-// Sweeps, and returns the deadline of a lifetime that starts at the same instant.
-fn SecretHeap.sweep_and_start(edit self, lifetime: Duration) -> Instant fails HeapError {
+// Sweeps, refuses a lifetime of zero or less, and returns its deadline. One reading of the clock
+// serves for both the sweep and the deadline.
+fn SecretHeap.sweep_and_check_lifetime(edit self, lifetime: Duration) -> Instant fails HeapError {
   now = current_instant()
   _ = @expire(now)
   if lifetime <= 0s { fail HeapError.limit_not_positive }

@@ -11,7 +11,7 @@ fn SecretHeap.access<R: Owned, E>(
   claim if any handle in handles { not (old self).has(handle) } { fails }
 
   @sweep()
-  for handle in handles { _ = @value(handle) }
+  for handle in handles { @check_handle(handle) }
   prove if (old self).is_tidy() {
     every handle in handles {
       @contents_of(handle) == (old self).contents_at(handle, @began_at)

@@ -18,3 +18,6 @@ fn SecretHeap.value(self, handle: Handle) -> read Value {
   if handle.heap != @identity { fail HeapError.wrong_heap }
   @values.get(handle.id) else fail HeapError.already_freed
 }
+
+// Fails unless the handle names one of this heap's live values.
+fn SecretHeap.check_handle(self, handle: Handle) fails HeapError { _ = @value(handle) }
