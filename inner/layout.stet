@@ -4,7 +4,7 @@
 import bitset { BitSet }
 import ./memory { Memory }
 import ./occupancy { Occupancy, grain }
-import ./room { Room }
+import ./page_ranking { PageRanking }
 import ./runs { Tally, best_run }
 import ./span { Span, page_size }
 
@@ -26,7 +26,7 @@ pub type Layout {
 
   // A page's gap limit may be too high, until a search there fails and measures its longest gap.
   // That saves later searches, and changes none of their answers. An empty page's limit is 0.
-  room: Room,
+  ranking: PageRanking,
   shares: Map<Group, List<Share>>,  // Each list is sorted by page.
 }
 
@@ -34,7 +34,7 @@ pub fn Layout.new(page_count: Size) -> Layout {
   Layout {
     occupancy: Occupancy(page_count),
     empty_pages: BitSet().complement(page_count),
-    room: Room(page_count),
+    ranking: PageRanking(page_count),
     shares: Map(),
   }
 }
@@ -47,7 +47,11 @@ pub fn Layout.add(edit self, span: Span, group: Group) {
   for page in span.first_page()..=span.last_page() {
     free = @occupancy.free_in_page[page]
     was_empty = @empty_pages.remove(page)
-    @room.set(page, free, gap_limit: if was_empty { page_size } else { @room.gap_limit(page) })
+    @ranking.set(
+      page,
+      free,
+      gap_limit: if was_empty { page_size } else { @ranking.gap_limit(page) },
+    )
 
     at = shares.partition_point(share => share.page < page)
     if shares.get(at)?.page != page { shares.insert(at, Share { page }) }
@@ -66,10 +70,11 @@ pub fn Layout.remove(edit self, span: Span, group: Group) {
     if @occupancy.is_page_empty(page) {
       @empty_pages.add(page)
     } else {
-      gap_limit = max(@room.gap_limit(page), @occupancy.gap_at(max(span.start, page * page_size)))
+      gap_limit =
+        max(@ranking.gap_limit(page), @occupancy.gap_at(max(span.start, page * page_size)))
     }
 
-    @room.set(page, @occupancy.free_in_page[page], gap_limit)
+    @ranking.set(page, @occupancy.free_in_page[page], gap_limit)
 
     at = shares.partition_point(share => share.page < page)
     if page == span.first_page() { shares[at].flip_start(span.start) }
@@ -117,8 +122,8 @@ pub fn Layout.choose(
 
   // The roomiest page has the least to expose.
   loop {
-    page = try @room.roomiest(size)
-    if gap_in_page(@occupancy, edit @room, page, size) is some(gap) { return gap }
+    page = try @ranking.roomiest(size)
+    if gap_in_page(@occupancy, edit @ranking, page, size) is some(gap) { return gap }
   }
 }
 
@@ -154,9 +159,9 @@ pub fn Layout.where_to_slide(
 fn Layout.gap_with_group(edit self, size: Size, group: Group, must_be_alone: Bool) -> Span? {
   // Empty pages are used in order, so the last of a group's pages is the likeliest to have room.
   for share in reverse try @shares.get(group) {
-    if not @room.may_fit(share.page, size) { continue }
+    if not @ranking.may_fit(share.page, size) { continue }
     if must_be_alone and not @is_alone(share) { continue }
-    if gap_in_page(@occupancy, edit @room, share.page, size) is some(gap) { return gap }
+    if gap_in_page(@occupancy, edit @ranking, share.page, size) is some(gap) { return gap }
   }
 
   none
@@ -168,7 +173,7 @@ fn Layout.gap_on_shared_page(edit self, size: Size, group: Group, old_place: Spa
   place = old_place else return found
   for page in reverse place.first_page()..=place.last_page() {
     if found is some(gap) and gap.first_page() >= page { break }
-    if gap_in_page(@occupancy, edit @room, page, size) is some(gap) { return gap }
+    if gap_in_page(@occupancy, edit @ranking, page, size) is some(gap) { return gap }
   }
 
   found
@@ -195,10 +200,10 @@ fn Layout.gap_away_from_others(self, size: Size, group: Group) -> Span? {
   }
 }
 
-fn gap_in_page(occupancy: Occupancy, edit room: Room, page: Size, size: Size) -> Span? {
+fn gap_in_page(occupancy: Occupancy, edit ranking: PageRanking, page: Size, size: Size) -> Span? {
   gap = occupancy.find_gap(size, Span.of_page(page))
   if gap is none {
-    room.set(page, occupancy.free_in_page[page], occupancy.longest_gap(page))
+    ranking.set(page, occupancy.free_in_page[page], occupancy.longest_gap(page))
   }
 
   gap

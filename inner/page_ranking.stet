@@ -2,7 +2,7 @@
 // through the others. Pages are put in queues by how long a gap they may have, and ranked in each.
 
 import ./occupancy { grain }
-import ./ranking { Ranking }
+import ./tournament { Tournament }
 import ./span { page_size }
 
 type Entry {
@@ -11,33 +11,33 @@ type Entry {
   position: Size = 0,   // Where the page is in its queue.
 }
 
-pub type Room {
+pub type PageRanking {
   entries: List<Entry>,
 
   // There's one for each gap limit. It's a binary heap of its pages' scores, with the highest
   // first. A score orders pages by their free bytes, and then puts the lower first, so no two are
   // equal.
   queues: List<List<Size>>,
-  leaders: Ranking,  // This has each queue's highest score, or 0 if it's empty.
+  leaders: Tournament,  // This has each queue's highest score, or 0 if it's empty.
 }
 
 // No page has a gap until it's set.
-pub fn Room.new(page_count: Size) -> Room {
-  Room {
+pub fn PageRanking.new(page_count: Size) -> PageRanking {
+  PageRanking {
     entries: List.filled(page_count, Entry {}),
     queues: List.filled(page_size / grain, List<Size>()),
-    leaders: Ranking(page_size / grain),
+    leaders: Tournament(page_size / grain),
   }
 }
 
-pub fn Room.gap_limit(self, page: Size) -> Size { @entries[page].gap_limit }
+pub fn PageRanking.gap_limit(self, page: Size) -> Size { @entries[page].gap_limit }
 
-pub fn Room.may_fit(self, page: Size, size: Size) -> Bool {
+pub fn PageRanking.may_fit(self, page: Size, size: Size) -> Bool {
   size <= min(@entries[page].gap_limit, @entries[page].free_bytes)
 }
 
 // Of the pages that may fit a value of up to a page, the lowest that has the most free bytes.
-pub fn Room.roomiest(self, size: Size) -> Size? {
+pub fn PageRanking.roomiest(self, size: Size) -> Size? {
   score = @leaders.highest_from(queue_for(size))
   if score == 0 { return none }
   page = page_of(score, @entries.size)
@@ -45,7 +45,7 @@ pub fn Room.roomiest(self, size: Size) -> Size? {
 }
 
 // This is quickest if the gap limit stays the same.
-pub fn Room.set(edit self, page: Size, free_bytes: Size, gap_limit: Size) {
+pub fn PageRanking.set(edit self, page: Size, free_bytes: Size, gap_limit: Size) {
   Entry { gap_limit: old_limit, position, .. } = @entries[page]
   @entries[page] = Entry { free_bytes, gap_limit, position }
   score = free_bytes * @entries.size + (@entries.size - 1 - page)
@@ -73,7 +73,7 @@ fn queue_for(gap: Size) -> Size { gap / grain - 1 }
 fn page_of(score: Size, page_count: Size) -> Size { page_count - 1 - score % page_count }
 
 // Puts a queue back in order after a change at one position, which may now be past its end.
-fn Room.settle(edit self, queue: Size, position: Size) {
+fn PageRanking.settle(edit self, queue: Size, position: Size) {
   edit scores = @queues[queue]
   if position < scores.size { sift(edit scores, edit @entries, position) }
   @leaders.set(queue, scores.first() else 0)
