@@ -16,6 +16,7 @@ import ./inner/exposure { Meter, Meters }
 import ./inner/layout { Layout }
 import ./inner/memory { Access }
 import ./inner/occupancy { grain }
+import ./inner/shares
 import ./inner/span { Span, any_touches }
 import ./inner/span as addresses
 import ./inner/vault { Vault }
@@ -25,7 +26,7 @@ pub const page_size = addresses.page_size
 
 // Names values that are used together, as in `Group(booking_number)`. The heap keeps a group on the
 // same page, and different groups on different pages, while it has room to.
-pub type Group = layout.Group
+pub type Group = shares.Group
 
 // How many times a value was readable (`openings`), and for how long in all (`time`).
 pub type Exposure = exposure.Exposure
@@ -356,7 +357,7 @@ pub fn SecretHeap.free_group(edit self, group: Group) -> Size uses Clock {
   }
 
   @sweep()
-  ids = @layout.starts_of(group).map(start => @starting_at[start / grain])
+  ids = @layout.shares.starts_of(group).map(start => @starting_at[start / grain])
   if ids.any(id => @values.at(id).group != group) {
     panic("the layout named another group's value")
   }

@@ -1,4 +1,5 @@
 import random
+import ./occupancy { grain }
 
 // Adds a value where the layout chooses, and returns its first page.
 fn Layout.put(edit self, size: Size, group: Int, can_lock: Bool = true) -> Size? {
