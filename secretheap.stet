@@ -16,6 +16,7 @@ import ./inner/exposure { Meter, Meters }
 import ./inner/layout { Layout }
 import ./inner/memory { Access }
 import ./inner/occupancy { grain }
+import ./inner/placement { Place, place_growing, place_new }
 import ./inner/shares
 import ./inner/span { Span, any_touches }
 import ./inner/span as addresses

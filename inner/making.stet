@@ -31,11 +31,8 @@ fn SecretHeap.make_value(
 
   needed = footprint(size)
   if needed > @free_bytes() { fail HeapError.allowance_used_up }
-  span = @find_place(needed, group) else {
-    run = @layout.where_to_slide(needed, group, @vault.memory) else fail HeapError.lock_refused
-    @open_gap_in(run, needed)
-  }
-
+  place = place_new(edit @layout, needed, group, @vault.memory) else fail HeapError.lock_refused
+  span = @prepare(place, needed)
   prove if (old self).is_tidy() { @is_tidy() and @has_contents_of(old self, except: none) }
   handle = @add_value(span, size, group, label)
   if deadline is some(instant) { @deadlines.set(handle.id, instant) }
@@ -56,18 +53,6 @@ fn SecretHeap.fill_from(edit self, handle: Handle, edit source: [u8]) fails Heap
   // `write` would take a use, and could find that a very short lifetime is already over.
   @lend_to_edit(handle, (edit bytes) => bytes.copy_from(source))
   wipe_bytes(edit source)
-}
-
-// Returns a free span on pages that are ready for a secret, or none if values have to move first.
-fn SecretHeap.find_place(edit self, size: Size, group: Group, old_place: Span? = none) -> Span? {
-  claim if result is some(span) { span.size() == size } else { identical(@vault, old @vault) }
-  claim @vault.memory.bytes == old @vault.memory.bytes
-    and @vault.opened_only(old @vault, [], :closed)
-  claim identical(@layout.occupancy, old @layout.occupancy)
-
-  can_lock = @vault.memory.spare_locks() > 0
-  span = try @layout.choose(size, group, can_lock, old_place)
-  if @vault.guard(span) { span } else { none }
 }
 
 // The span is outside every value, so the new one starts as zeros with no page opened.

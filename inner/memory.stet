@@ -52,10 +52,15 @@ pub fn Memory.set_lock_limit(edit self, limit: Size) { @lock_limit = limit }
 // How many more pages the system would lock.
 pub fn Memory.spare_locks(self) -> Size { max(@lock_limit - @locked_count, 0) }
 
+// How many of the span's pages aren't locked yet.
+pub fn Memory.locks_needed(self, span: Span) -> Size {
+  @pages[span.first_page()..span.last_page() + 1].count(page => not page.is_locked)
+}
+
 // Like mlock, this keeps the span's pages out of swap space. If that would pass the limit, it locks
 // none of them and returns false.
 pub fn Memory.lock(edit self, span: Span) -> Bool {
-  needed = @pages[span.first_page()..span.last_page() + 1].count(page => not page.is_locked)
+  needed = @locks_needed(span)
   if needed > @spare_locks() { return false }
   for page in span.first_page()..span.last_page() + 1 { @pages[page].is_locked = true }
   @locked_count += needed

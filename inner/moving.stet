@@ -41,34 +41,32 @@ fn SecretHeap.grow(edit self, id: Id<Value>, needed: Size) fails HeapError {
     return
   }
 
-  // The new place may overlap the old one, so a value needn't fit twice.
-  @layout.remove(span, group)
-  place = @find_place(needed, group, old_place: span)
-  run = if place is none {
-    @layout.where_to_slide(needed, group, @vault.memory, span)
-  } else {
-    none
+  match place_growing(edit @layout, span, needed, group, @vault.memory) {
+    none => fail HeapError.lock_refused
+
+    // If the run has the value in it, only the growth needs a gap.
+    some(:run(pages)) if pages.overlaps(span) => {
+      gap = @open_gap(span.end, needed - span.size(), limit: pages.end)
+      @relocate(id, Span { start: gap.start - span.size(), end: gap.end })
+    }
+    some(place) => {
+      target = @prepare(place, needed)
+      @relocate(id, Span(target.start, needed))
+      @give_back_empty_pages(span)
+    }
   }
-
-  @layout.add(span, group)
-
-  // If the run has the value in it, only the growth needs a gap.
-  if run is some(pages) and pages.overlaps(span) {
-    gap = @open_gap(span.end, needed - span.size(), limit: pages.end)
-    @relocate(id, Span { start: gap.start - span.size(), end: gap.end })
-    return
-  }
-
-  target = place else @open_gap_in(run else fail HeapError.lock_refused, needed)
-  @relocate(id, Span(target.start, needed))
-  @give_back_empty_pages(span)
 }
 
-// Makes a gap of `size` bytes in a run of pages that has that many free.
-fn SecretHeap.open_gap_in(edit self, run: Span, size: Size) -> Span fails HeapError {
-  occupancy = @layout.occupancy
-  at = occupancy.find_gap(size, run)?.start else occupancy.next_free(run.start, run.end)
-  @open_gap(at, size, limit: run.end)
+// Returns a gap of `size` bytes at this place, on pages that are ready for a secret.
+fn SecretHeap.prepare(edit self, place: Place, size: Size) -> Span fails HeapError {
+  match place {
+    :gap(span) => if @vault.guard(span) { span } else { fail HeapError.lock_refused }
+    :run(pages) => {
+      occupancy = @layout.occupancy
+      at = occupancy.find_gap(size, pages)?.start else occupancy.next_free(pages.start, pages.end)
+      @open_gap(at, size, limit: pages.end)
+    }
+  }
 }
 
 // Slides the values around `at` aside until there's a gap of `size` bytes between those that were

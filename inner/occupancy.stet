@@ -35,6 +35,12 @@ pub spec fn Occupancy.has_marked(self, before: Occupancy, span: Span, is_taken: 
     }
 }
 
+// Whether the same bytes are taken as before.
+pub spec fn Occupancy.has_marks_of(self, before: Occupancy) -> Bool {
+  @free_in_page.size == before.free_in_page.size
+    and every at in 0..@free_in_page.size * page_size { @is_taken(at) == before.is_taken(at) }
+}
+
 pub fn Occupancy.new(page_count: Size) -> Occupancy {
   Occupancy {
     words: List.filled(page_count * words_per_page, u64(0)),

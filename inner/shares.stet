@@ -42,13 +42,14 @@ pub fn Shares.add(edit self, span: Span, group: Group) {
   }
 }
 
-pub fn Shares.remove(edit self, span: Span, group: Group) {
+// A page is no longer the group's once it has no bytes there, unless `keeps_pages` is true.
+pub fn Shares.remove(edit self, span: Span, group: Group, keeps_pages: Bool = false) {
   edit shares = @by_group.get(group) else panic("the span was added with this group")
   for page in span.first_page()..=span.last_page() {
     at = shares.partition_point(share => share.page < page)
     if page == span.first_page() { shares[at].flip_start(span.start) }
     shares[at].bytes -= span.size_in(page)
-    if shares[at].bytes == 0 { _ = shares.remove(at) }
+    if shares[at].bytes == 0 and not keeps_pages { _ = shares.remove(at) }
   }
 
   if shares.is_empty() { _ = @by_group.swap_remove(group) }

@@ -1,9 +1,21 @@
 import random
 import ./occupancy { grain }
 
-// Adds a value where the layout chooses, and returns its first page.
+// A system that has locked the pages in use, and would lock either all of the rest or none.
+fn Layout.memory(self, can_lock: Bool = true) -> Memory {
+  var memory = Memory(@occupancy.free_in_page.size)
+  for page, free_bytes in @occupancy.free_in_page {
+    if free_bytes < page_size { expect memory.lock(Span.of_page(page)) }
+  }
+
+  if not can_lock { memory.set_lock_limit(memory.locked_count) }
+  memory
+}
+
+// Adds a value in the gap that's chosen for it, if there is one, and returns its first page.
 fn Layout.put(edit self, size: Size, group: Int, can_lock: Bool = true) -> Size? {
-  span = try @choose(size, Group(group), can_lock)
+  memory = @memory(can_lock)
+  some(:gap(span)) = place_new(edit self, size, Group(group), memory) else return none
   @add(span, Group(group))
   span.first_page()
 }
@@ -62,9 +74,21 @@ test "a growing value's page ranks as it would if another of the group's values 
   own = each(0, 1)
   layout.add(Span((1 - own) * page_size + 8, 8), Group(1))
   old_place = Span(own * page_size + 8, 8)
-  chosen = layout.choose(16, Group(1), can_lock: true, old_place)
   layout.add(old_place, Group(1))
-  expect chosen?.first_page() == layout.put(16, 1)
+  memory = layout.memory()
+  chosen = place_growing(edit layout, old_place, 16, Group(1), memory)
+  expect chosen is some(:gap(span)) and span.first_page() == layout.put(16, 1)
+}
+
+test "a growing value that leaves two pages empty takes the lower, unless its group has a gap" {
+  var layout = Layout(4)
+  old_place = Span(3 * page_size - 8, 16)
+  layout.add(old_place, Group(1))
+  has_other_page = each(false, true)
+  if has_other_page { layout.add(Span(page_size, 8), Group(1)) }
+  memory = layout.memory(can_lock: each(false, true))
+  start = if has_other_page { page_size + 8 } else { 2 * page_size }
+  expect place_growing(edit layout, old_place, 24, Group(1), memory) == :gap(Span(start, 24))
 }
 
 // Each request is also put to a new layout that has the same values, and has been asked nothing.
@@ -82,10 +106,10 @@ test "a place depends only on the values that are there, and not on earlier requ
     for (span, group) in values { fresh.add(span, group) }
     size = grain * (1 + rng.below([4, 128, 128, 600][rng.below(4)]))
     group = Group(rng.below(30))
-    can_lock = rng.below(2) == 0
-    chosen = layout.choose(size, group, can_lock)
-    expect chosen == fresh.choose(size, group, can_lock)
-    if chosen is some(span) {
+    memory = layout.memory(can_lock: rng.below(2) == 0)
+    chosen = place_new(edit layout, size, group, memory)
+    expect chosen == place_new(edit fresh, size, group, memory)
+    if chosen is some(:gap(span)) {
       layout.add(span, group)
       values.push((span, group))
     }
