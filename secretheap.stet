@@ -150,7 +150,10 @@ pub fn SecretHeap.store(
     every byte in source { byte == 0 }
   }
 
-  claim if succeeds and (old self).is_tidy() { @has_made(old self, result, old source) }
+  claim if succeeds and (old self).is_tidy() {
+    @contents_of(result) == old source and @has_made_only(old self, [result])
+  }
+
   claim if succeeds and (old self).has_no_stray_limits() { @has_limits(result, lifetime, uses) }
 
   handle = @allocate(source.size, group, label, lifetime, uses)
@@ -238,7 +241,9 @@ pub fn SecretHeap.allocate(
   claim if fails and not (old self).has_due(@began_at) { identical(@values, old @values) }
 
   claim if succeeds { @has(result) }
-  claim if succeeds and (old self).is_tidy() { @has_made(old self, result, repeated_byte(0, size)) }
+  claim if succeeds and (old self).is_tidy() {
+    @contents_of(result) == repeated_byte(0, size) and @has_made_only(old self, [result])
+  }
 
   claim if succeeds and (old self).has_no_stray_limits() { @has_limits(result, lifetime, uses) }
 
@@ -301,7 +306,7 @@ pub fn SecretHeap.resize(edit self, handle: Handle, size: Size) fails HeapError 
   claim if succeeds and (old self).is_tidy() {
     @was_resized(old self, handle.id, size)
       and @keeps_limits(old self, handle.id)
-      and @has_swept_others(old self, except: handle.id)
+      and every id: Id<Value> { id == handle.id or @was_swept_or_moved(old self, id) }
   }
 
   claim if (old self).value_at(handle, @began_at) is some(value) and size < value.size {
@@ -325,7 +330,8 @@ pub fn SecretHeap.renew(edit self, handle: Handle, lifetime: Duration) fails Hea
   claim @has_vault_of_sweep(old self)
   claim if succeeds {
     @has_limits(handle, lifetime, (old @uses_left).get(handle.id))
-      and @stays_put(old self, handle.id)
+      and @has_place_of(old self, handle.id)
+      and @keeps_bytes(old self, handle.id)
       and every id: Id<Value> { id == handle.id or @was_swept(old self, id) }
   }
 

@@ -45,7 +45,14 @@ fn SecretHeap.expire(edit self, now: Instant) -> Size {
 // Takes one use from each value, however often it's named, and ends those that have no more.
 fn SecretHeap.take_uses(edit self, lent: [Handle]) {
   claim @stays_sound(old self)
-  claim every id: Id<Value> { @has_counted_use(old self, id, is_named(lent, id)) }
+  claim every id: Id<Value> {
+    if is_named(lent, id) {
+      @has_taken_use(old self, id, is_edited: false)
+    } else {
+      @is_untouched(old self, id)
+    }
+  }
+
   claim if not (old self).has_last_use(lent) { identical(@vault, old @vault) }
 
   if @uses_left.is_empty() { return }
@@ -53,7 +60,14 @@ fn SecretHeap.take_uses(edit self, lent: [Handle]) {
   for done, Handle { id, .. } in lent {
     invariant @stays_sound(old self)
     invariant (old self).has_last_use(lent) or identical(@vault, old @vault)
-    invariant every other: Id<Value> { @has_counted_use(old self, other, taken.has(other)) }
+    invariant every other: Id<Value> {
+      if taken.has(other) {
+        @has_taken_use(old self, other, is_edited: false)
+      } else {
+        @is_untouched(old self, other)
+      }
+    }
+
     invariant every other: Id<Value> {
       taken.has(other) == (is_named(lent[..done], other) and (old @uses_left).has(other))
     }
@@ -107,8 +121,8 @@ fn SecretHeap.wipe(edit self, span: Span) {
 }
 
 fn SecretHeap.give_back_empty_pages(edit self, vacated: Span) {
-  claim if (old self).is_metered() { @is_metered() }
-  claim if (old self).is_tidy() { @is_tidy() and @has_contents_of(old self, except: none) }
+  claim @stays_sound(old self)
+  claim if (old self).is_tidy() { @has_contents_of(old self, except: none) }
   claim @has_places_of(old self, except: none) and @has_only_wiped(old self)
 
   for page in vacated.first_page()..=vacated.last_page() { @give_back_if_empty(page) }
@@ -116,8 +130,8 @@ fn SecretHeap.give_back_empty_pages(edit self, vacated: Span) {
 
 // No value is on the page, so opening it exposes none, but the meters count every opening.
 fn SecretHeap.give_back_if_empty(edit self, page: Size) {
-  claim if (old self).is_metered() { @is_metered() }
-  claim if (old self).is_tidy() { @is_tidy() and @has_contents_of(old self, except: none) }
+  claim @stays_sound(old self)
+  claim if (old self).is_tidy() { @has_contents_of(old self, except: none) }
   claim @has_places_of(old self, except: none) and @has_only_wiped(old self)
 
   if not @layout.occupancy.is_page_empty(page) { return }

@@ -32,8 +32,7 @@ fn SecretHeap.lend<R: Owned, E>(edit self, handle: Handle, look: fn([u8]) -> R f
   claim @accessed_only(old self, [handle], :readable)
   claim @has_contents_of(old self, except: none)
   claim @has_places_of(old self, except: none)
-  claim if (old self).is_metered() { @is_metered() }
-  claim if (old self).is_tidy() { @is_tidy() }
+  claim @stays_sound(old self)
 
   Value { span, size, .. } = @value(handle)
   @opening([span], [handle], (edit vault) => vault.read(span, bytes => look(bytes[..size])))
@@ -47,8 +46,7 @@ fn SecretHeap.lend_together<R: Owned, E>(
   claim @accessed_only(old self, handles, :readable)
   claim @has_contents_of(old self, except: none)
   claim @has_places_of(old self, except: none)
-  claim if (old self).is_metered() { @is_metered() }
-  claim if (old self).is_tidy() { @is_tidy() }
+  claim @stays_sound(old self)
 
   spans = handles.map(handle => @value(handle).span)
   sizes = handles.map(handle => @value(handle).size)
@@ -65,8 +63,7 @@ fn SecretHeap.lend_to_edit<R: Owned, E>(
   claim @accessed_only(old self, [handle], :writable)
   claim if (old self).is_tidy() { @has_contents_of(old self, except: handle.id) }
   claim @has_places_of(old self, except: none)
-  claim if (old self).is_metered() { @is_metered() }
-  claim if (old self).is_tidy() { @is_tidy() }
+  claim @stays_sound(old self)
 
   Value { span, size, .. } = @value(handle)
   @opening([span], [handle], (edit vault) => {

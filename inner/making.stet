@@ -57,10 +57,8 @@ fn SecretHeap.fill_from(edit self, handle: Handle, edit source: [u8]) fails Heap
 
 // The span is outside every value, so the new one starts as zeros with no page opened.
 fn SecretHeap.add_value(edit self, span: Span, size: Size, group: Group, label: Str) -> Handle {
-  claim if (old self).is_metered() { @is_metered() }
-  claim if (old self).is_tidy() {
-    @is_tidy() and @has_added(old self, result, repeated_byte(0, size))
-  }
+  claim @stays_sound(old self)
+  claim if (old self).is_tidy() { @has_added(old self, result, repeated_byte(0, size)) }
 
   serial = @made_count
   @made_count += 1

@@ -5,8 +5,8 @@ part of secretheap
 fn SecretHeap.shrink(edit self, id: Id<Value>, size: Size) {
   proved require @values.get(id) is some(value) and size < value.size
 
-  claim if (old self).is_metered() { @is_metered() }
-  claim if (old self).is_tidy() { @is_tidy() and @has_contents_of(old self, except: id) }
+  claim @stays_sound(old self)
+  claim if (old self).is_tidy() { @has_contents_of(old self, except: id) }
   claim if (old self).is_tidy() { @was_resized(old self, id, size) }
   claim (old @values).get(id) is some(value) and @is_blank(value.span.start + size, value.span.end)
 
@@ -25,8 +25,8 @@ fn SecretHeap.shrink(edit self, id: Id<Value>, size: Size) {
 fn SecretHeap.grow(edit self, id: Id<Value>, needed: Size) fails HeapError {
   proved require @values.get(id) is some(value) and needed > value.span.size()
 
-  claim if (old self).is_metered() { @is_metered() }
-  claim if (old self).is_tidy() { @is_tidy() and @has_contents_of(old self, except: none) }
+  claim @stays_sound(old self)
+  claim if (old self).is_tidy() { @has_contents_of(old self, except: none) }
   claim if fails {
     identical(@vault, old @vault) and identical(@values, old @values)
   }
@@ -73,8 +73,8 @@ fn SecretHeap.prepare(edit self, place: Place, size: Size) -> Span fails HeapErr
 // before it and those that were after. There have to be that many bytes free below `limit`, and
 // `at` can't be inside a value. If this fails, nothing has moved.
 fn SecretHeap.open_gap(edit self, at: Size, size: Size, limit: Size) -> Span fails HeapError {
-  claim if (old self).is_metered() { @is_metered() }
-  claim if (old self).is_tidy() { @is_tidy() and @has_contents_of(old self, except: none) }
+  claim @stays_sound(old self)
+  claim if (old self).is_tidy() { @has_contents_of(old self, except: none) }
   claim if fails { fails :lock_refused and identical(self, old self) }
   claim @has_sizes_of(old self)
 
@@ -116,8 +116,8 @@ fn SecretHeap.relocate(edit self, id: Id<Value>, target: Span) {
   proved require @values.get(id) is some(value)
     and (target.start == value.span.start or target.size() >= value.span.size())
 
-  claim if (old self).is_metered() { @is_metered() }
-  claim if (old self).is_tidy() { @is_tidy() and @has_contents_of(old self, except: none) }
+  claim @stays_sound(old self)
+  claim if (old self).is_tidy() { @has_contents_of(old self, except: none) }
   claim @has_places_of(old self, except: id) and @has_put(old self, id, target)
 
   source = @values.at(id).span

@@ -81,13 +81,6 @@ spec fn SecretHeap.has_added(self, before: SecretHeap, handle: Handle, bytes: [u
     and @has_contents_of(before, except: handle.id)
 }
 
-// The same for a call that swept first.
-spec fn SecretHeap.has_made(self, before: SecretHeap, handle: Handle, bytes: [u8]) -> Bool {
-  (not before.values.has(handle.id) or before.is_due(handle.id, @began_at))
-    and @contents_of(handle) == bytes
-    and @has_swept_others(before, except: handle.id)
-}
-
 // Whether each handle has a value of its own, whose bytes are the secret at the same position.
 spec fn SecretHeap.holds_each(self, handles: [Handle], secrets: [List<u8>]) -> Bool {
   handles.size <= secrets.size and every at, handle in handles {
@@ -101,10 +94,8 @@ spec fn SecretHeap.has_made_only(self, before: SecretHeap, handles: [Handle]) ->
   every id: Id<Value> {
     if is_named(handles, id) {
       not before.values.has(id) or before.is_due(id, @began_at)
-    } else if before.is_due(id, @began_at) {
-      @is_gone(id)
     } else {
-      @keeps_value(before, id)
+      @was_swept_or_moved(before, id)
     }
   }
 }
@@ -113,7 +104,7 @@ spec fn SecretHeap.has_made_only(self, before: SecretHeap, handles: [Handle]) ->
 spec fn SecretHeap.keeps_value(self, before: SecretHeap, id: Id<Value>) -> Bool {
   @values.has(id) == before.values.has(id)
     and @keeps_limits(before, id)
-    and if before.is_tidy() { @contents(id) == before.contents(id) }
+    and @keeps_bytes(before, id)
 }
 
 spec fn is_zeros(bytes: [u8]) -> Bool {
@@ -224,9 +215,9 @@ spec fn SecretHeap.keeps_limits(self, before: SecretHeap, id: Id<Value>) -> Bool
   @deadlines.of(id) == before.deadlines.of(id) and @uses_left.get(id) == before.uses_left.get(id)
 }
 
-// Whether the value has the place and the size that it had, and in a tidy heap, the same bytes.
-spec fn SecretHeap.stays_put(self, before: SecretHeap, id: Id<Value>) -> Bool {
-  @has_place_of(before, id) and if before.is_tidy() { @contents(id) == before.contents(id) }
+// Only a tidy heap promises this, since values might overlap in any other.
+spec fn SecretHeap.keeps_bytes(self, before: SecretHeap, id: Id<Value>) -> Bool {
+  if before.is_tidy() { @contents(id) == before.contents(id) }
 }
 
 spec fn SecretHeap.has_place_of(self, before: SecretHeap, id: Id<Value>) -> Bool {
@@ -237,7 +228,7 @@ spec fn SecretHeap.has_place_of(self, before: SecretHeap, id: Id<Value>) -> Bool
 }
 
 spec fn SecretHeap.is_untouched(self, before: SecretHeap, id: Id<Value>) -> Bool {
-  @stays_put(before, id) and @keeps_limits(before, id)
+  @keeps_value(before, id) and @has_place_of(before, id)
 }
 
 // Whether the value is gone if it was due as the call began, and untouched if it wasn't.
@@ -249,16 +240,9 @@ spec fn SecretHeap.has_swept_values(self, before: SecretHeap) -> Bool {
   every id: Id<Value> { @was_swept(before, id) }
 }
 
-// The same for all but one value, though the others may have moved to make room for it.
-spec fn SecretHeap.has_swept_others(self, before: SecretHeap, except: Id<Value>) -> Bool {
-  every id: Id<Value> {
-    id == except
-      or if before.is_due(id, @began_at) {
-        @is_gone(id)
-      } else {
-        @contents(id) == before.contents(id) and @keeps_limits(before, id)
-      }
-  }
+// Like `was_swept`, for a call that may move the value to make room for another.
+spec fn SecretHeap.was_swept_or_moved(self, before: SecretHeap, id: Id<Value>) -> Bool {
+  if before.is_due(id, @began_at) { @is_gone(id) } else { @keeps_value(before, id) }
 }
 
 // Whether the call only wiped what was due, and changed nothing at all if nothing was.
@@ -288,28 +272,16 @@ spec fn SecretHeap.has_lent(
 ) -> Bool {
   is_granted = every handle in handles { before.has_at(handle, @began_at) }
   every id: Id<Value> {
-    if not is_granted or not is_named(handles, id) {
-      @was_swept(before, id)
-    } else if before.uses_left.get(id) == 1 {
-      @is_gone(id)
+    if is_granted and is_named(handles, id) {
+      @has_taken_use(before, id, is_edited: id == edited)
     } else {
-      @has_one_use_less(before, id)
-        and if id == edited { @has_place_of(before, id) } else { @stays_put(before, id) }
+      @was_swept(before, id)
     }
   }
 }
 
 spec fn is_named(handles: [Handle], id: Id<Value>) -> Bool {
   any handle in handles { handle.id == id }
-}
-
-spec fn SecretHeap.has_one_use_less(self, before: SecretHeap, id: Id<Value>) -> Bool {
-  @deadlines.of(id) == before.deadlines.of(id)
-    and if before.uses_left.get(id) is some(count) {
-      @uses_left.get(id) == count - 1
-    } else {
-      not @uses_left.has(id)
-    }
 }
 
 // What their helpers promise.
@@ -321,25 +293,25 @@ spec fn SecretHeap.stays_sound(self, before: SecretHeap) -> Bool {
     and (if before.has_no_stray_limits() { @has_no_stray_limits() })
 }
 
-spec fn SecretHeap.has_counted_use(self, before: SecretHeap, id: Id<Value>, is_used: Bool) -> Bool {
-  if not is_used {
-    @is_untouched(before, id)
-  } else if before.uses_left.get(id) == 1 {
-    @is_gone(id)
-  } else {
-    @has_one_use_less(before, id) and @stays_put(before, id)
-  }
+// Whether the value is gone if that was its last use, and otherwise has one less, if they're
+// limited. The rest of it is untouched, apart from the bytes of one that was edited.
+spec fn SecretHeap.has_taken_use(self, before: SecretHeap, id: Id<Value>, is_edited: Bool) -> Bool {
+  if before.uses_left.get(id) == 1 { return @is_gone(id) }
+
+  @deadlines.of(id) == before.deadlines.of(id)
+    and @has_place_of(before, id)
+    and (is_edited or @keeps_bytes(before, id))
+    and if before.uses_left.get(id) is some(count) {
+      @uses_left.get(id) == count - 1
+    } else {
+      not @uses_left.has(id)
+    }
 }
 
-// Whether the same values are at the same places as before, with the same sizes, apart from one.
+// Whether there are the same values as before, and all but one have the places that they had.
 spec fn SecretHeap.has_places_of(self, before: SecretHeap, except: Id<Value>?) -> Bool {
   every id: Id<Value> {
-    @values.has(id) == before.values.has(id)
-      and if id != except
-          and @values.get(id) is some(value)
-          and before.values.get(id) is some(was) {
-            value.span == was.span and value.size == was.size and value.group == was.group
-          }
+    if id == except { @values.has(id) == before.values.has(id) } else { @has_place_of(before, id) }
   }
 }
 
