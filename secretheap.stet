@@ -2,12 +2,15 @@
 // dump. It packs them into a small allowance of locked pages in a simulated memory system, opens a
 // page only for the length of an access, and wipes every byte that it leaves behind.
 //
-// This file has every call and type that a program can use. The parts below have their helpers.
+// This file has every call and type that a program can use. The parts below have their helpers,
+// and the terms of their claims, which inner/rules/soundness.stet introduces.
 
 pub module
 
 part inner/auditing, inner/ending, inner/fitting, inner/lending, inner/making, inner/moving
-part inner/rules, inner/values
+part inner/values
+part inner/rules/calls, inner/rules/changes, inner/rules/helpers, inner/rules/lookups
+part inner/rules/soundness
 
 import clock { random_id }
 import idmap { Id, IdMap }
@@ -93,7 +96,7 @@ pub unique type SecretHeap {
   freed: List<AuditEntry> = [],
   made_count: Int = 0,
 }
-  // `new` starts these three off, so they hold between calls. inner/rules.stet defines them.
+  // `new` starts these three off, so they hold between calls. inner/rules/ defines them.
   // No page is opened without the audit's meters counting it.
   claim every pub method {
     if (old self).is_metered() { @is_metered() }
@@ -330,7 +333,7 @@ pub fn SecretHeap.renew(edit self, handle: Handle, lifetime: Duration) fails Hea
   claim @has_vault_of_sweep(old self)
   claim if succeeds {
     @has_limits(handle, lifetime, (old @uses_left).get(handle.id))
-      and @has_place_of(old self, handle.id)
+      and @keeps_place(old self, handle.id)
       and @keeps_bytes(old self, handle.id)
       and every id: Id<Value> { id == handle.id or @was_swept(old self, id) }
   }

@@ -34,7 +34,7 @@ fn SecretHeap.opening<R: Owned, E>(
 }
 
 fn SecretHeap.record_opening(edit self, spans: [Span], lent: [Handle], time: Duration) {
-  claim @has_places_of(old self, except: none)
+  claim @keeps_places(old self, except: none)
   claim @meters.page_count() == (old self).meters.page_count()
   claim every page in 0..@meters.page_count() {
     @meters.openings_of(page) == (old self).meters.openings_of(page) + Int(any_touches(spans, page))

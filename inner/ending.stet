@@ -115,7 +115,7 @@ fn SecretHeap.end_value(edit self, id: Id<Value>, ending: Ending) {
 
 fn SecretHeap.wipe(edit self, span: Span) {
   claim if (old self).is_metered() { @is_metered() }
-  claim @vault.has_wiped(old @vault, span) and @has_places_of(old self, except: none)
+  claim @vault.has_wiped(old @vault, span) and @keeps_places(old self, except: none)
 
   @opening([span], [], (edit vault) => vault.wipe(span))
 }
@@ -123,7 +123,7 @@ fn SecretHeap.wipe(edit self, span: Span) {
 fn SecretHeap.give_back_empty_pages(edit self, vacated: Span) {
   claim @stays_sound(old self)
   claim if (old self).is_tidy() { @has_contents_of(old self, except: none) }
-  claim @has_places_of(old self, except: none) and @has_only_wiped(old self)
+  claim @keeps_places(old self, except: none) and @has_only_wiped(old self)
 
   for page in vacated.first_page()..=vacated.last_page() { @give_back_if_empty(page) }
 }
@@ -132,7 +132,7 @@ fn SecretHeap.give_back_empty_pages(edit self, vacated: Span) {
 fn SecretHeap.give_back_if_empty(edit self, page: Size) {
   claim @stays_sound(old self)
   claim if (old self).is_tidy() { @has_contents_of(old self, except: none) }
-  claim @has_places_of(old self, except: none) and @has_only_wiped(old self)
+  claim @keeps_places(old self, except: none) and @has_only_wiped(old self)
 
   if not @layout.occupancy.is_page_empty(page) { return }
   @opening([Span.of_page(page)], [], (edit vault) => vault.give_back(page))

@@ -31,7 +31,7 @@ fn SecretHeap.lend<R: Owned, E>(edit self, handle: Handle, look: fn([u8]) -> R f
     fails E | HeapError {
   claim @accessed_only(old self, [handle], :readable)
   claim @has_contents_of(old self, except: none)
-  claim @has_places_of(old self, except: none)
+  claim @keeps_places(old self, except: none)
   claim @stays_sound(old self)
 
   Value { span, size, .. } = @value(handle)
@@ -45,7 +45,7 @@ fn SecretHeap.lend_together<R: Owned, E>(
 ) -> R fails E | HeapError {
   claim @accessed_only(old self, handles, :readable)
   claim @has_contents_of(old self, except: none)
-  claim @has_places_of(old self, except: none)
+  claim @keeps_places(old self, except: none)
   claim @stays_sound(old self)
 
   spans = handles.map(handle => @value(handle).span)
@@ -62,7 +62,7 @@ fn SecretHeap.lend_to_edit<R: Owned, E>(
 ) -> R fails E | HeapError {
   claim @accessed_only(old self, [handle], :writable)
   claim if (old self).is_tidy() { @has_contents_of(old self, except: handle.id) }
-  claim @has_places_of(old self, except: none)
+  claim @keeps_places(old self, except: none)
   claim @stays_sound(old self)
 
   Value { span, size, .. } = @value(handle)

@@ -45,7 +45,7 @@ fn SecretHeap.fill_from(edit self, handle: Handle, edit source: [u8]) fails Heap
   proved require @has(handle)
 
   claim succeeds and is_zeros(source) and @stays_sound(old self)
-  claim @has_places_of(old self, except: none)
+  claim @keeps_places(old self, except: none)
   claim if (old self).is_tidy() {
     @contents_of(handle) == old source and @has_contents_of(old self, except: handle.id)
   }

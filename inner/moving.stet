@@ -118,7 +118,7 @@ fn SecretHeap.relocate(edit self, id: Id<Value>, target: Span) {
 
   claim @stays_sound(old self)
   claim if (old self).is_tidy() { @has_contents_of(old self, except: none) }
-  claim @has_places_of(old self, except: id) and @has_put(old self, id, target)
+  claim @keeps_places(old self, except: id) and @has_put(old self, id, target)
 
   source = @values.at(id).span
   if source == target { return }
@@ -133,7 +133,7 @@ fn SecretHeap.relocate(edit self, id: Id<Value>, target: Span) {
 
 fn SecretHeap.move_bytes(edit self, source: Span, target: Span) {
   claim if (old self).is_metered() { @is_metered() }
-  claim @vault.has_moved(old @vault, source, target) and @has_places_of(old self, except: none)
+  claim @vault.has_moved(old @vault, source, target) and @keeps_places(old self, except: none)
 
   @opening([source, target], [], (edit vault) => vault.move(source, target))
 }
@@ -141,7 +141,7 @@ fn SecretHeap.move_bytes(edit self, source: Span, target: Span) {
 // Records that a value is now at this span. Its bytes are the caller's job, as in `move_out`.
 fn SecretHeap.move_in(edit self, id: Id<Value>, span: Span) {
   claim if (old self).is_metered() { @is_metered() }
-  claim identical(@vault, old @vault) and @has_places_of(old self, except: id)
+  claim identical(@vault, old @vault) and @keeps_places(old self, except: id)
   claim @has_put(old self, id, span)
   claim @layout.occupancy.has_marked(old @layout.occupancy, span, is_taken: true)
 
@@ -155,7 +155,7 @@ fn SecretHeap.move_in(edit self, id: Id<Value>, span: Span) {
 
 fn SecretHeap.move_out(edit self, id: Id<Value>) {
   claim if (old self).is_metered() { @is_metered() }
-  claim identical(@vault, old @vault) and @has_places_of(old self, except: none)
+  claim identical(@vault, old @vault) and @keeps_places(old self, except: none)
   claim (old @values).get(id) is some(value)
     and @layout.occupancy.has_marked(old @layout.occupancy, value.span, is_taken: false)
 
