@@ -149,10 +149,7 @@ pub fn SecretHeap.store(
   claim if fails { @has_swept_values(old self) and source == old source }
   claim if fails { @has_vault_of_sweep(old self) }
 
-  claim if succeeds {
-    every byte in source { byte == 0 }
-  }
-
+  claim if succeeds { is_zeros(source) }
   claim if succeeds and (old self).is_tidy() {
     @contents_of(result) == old source and @has_made_only(old self, [result])
   }

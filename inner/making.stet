@@ -17,9 +17,7 @@ fn SecretHeap.make_value(
     @value_of(result)?.size == size and not (old @values).has(result.id)
   }
 
-  claim if succeeds and (old self).is_tidy() {
-    @has_added(old self, result, repeated_byte(0, size))
-  }
+  claim if succeeds and (old self).is_tidy() { @contents_of(result) == repeated_byte(0, size) }
 
   claim if succeeds {
     every id: Id<Value> { id == result.id or @keeps_value(old self, id) }
@@ -57,13 +55,28 @@ fn SecretHeap.fill_from(edit self, handle: Handle, edit source: [u8]) fails Heap
 
 // The span is outside every value, so the new one starts as zeros with no page opened.
 fn SecretHeap.add_value(edit self, span: Span, size: Size, group: Group, label: Str) -> Handle {
-  claim @stays_sound(old self)
-  claim if (old self).is_tidy() { @has_added(old self, result, repeated_byte(0, size)) }
+  claim @stays_sound(old self) and not (old @values).has(result.id)
+  claim if (old self).is_tidy() {
+    @contents_of(result) == repeated_byte(0, size) and @has_contents_of(old self, except: result.id)
+  }
 
   serial = @made_count
   @made_count += 1
   id = @values.add(Value { span, size, group, label, serial })
   @move_in(id, span)
+
+  // The span was free, so it's clear of every other value.
+  prove if (old self).is_tidy() {
+    every other: Id<Value> {
+      if (old @values).get(other) is some(value) {
+        first = max(span.start, value.span.start)
+        if first < value.span.end {
+          (old @layout).occupancy.is_taken(first) and first >= span.end
+        }
+      }
+    }
+  }
+
   prove if (old self).is_tidy() { @is_blank(span.start, span.end) }
   Handle { heap: @identity, id, serial }
 }

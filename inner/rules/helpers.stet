@@ -10,18 +10,10 @@ spec fn SecretHeap.keeps_places(self, before: SecretHeap, except: Id<Value>?) ->
   }
 }
 
-// Whether there are the same values as before, with the same bytes, apart from one. Unlike
-// `keeps_bytes`, this doesn't ask for a tidy heap, so a helper that changes any byte claims it only
-// of one.
+// Whether there are the same values as before, with the same bytes, apart from one. A helper that
+// only reads claims this of any heap, and the rest claim it of a tidy one.
 spec fn SecretHeap.has_contents_of(self, before: SecretHeap, except: Id<Value>?) -> Bool {
   every id: Id<Value> { id == except or @contents(id) == before.contents(id) }
-}
-
-// Whether there's a new value with these bytes, and the others are as they were before.
-spec fn SecretHeap.has_added(self, before: SecretHeap, handle: Handle, bytes: [u8]) -> Bool {
-  not before.values.has(handle.id)
-    and @contents_of(handle) == bytes
-    and @has_contents_of(before, except: handle.id)
 }
 
 // Whether this value is now at this span, and has the size that it had before.
