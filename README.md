@@ -201,7 +201,7 @@ bench/main.stet stores and frees values of 4 to 64 bytes. These times are from o
 When the last few free bytes are far apart, joining them moves and briefly exposes all the values
 between them. So leave a little headroom.
 
-Finding what's due, or a group's values, doesn't go through the others. bench/limits.stet stores
+Finding what's due, or a group's values, doesn't go through the others. bench/scale.stet stores
 100,000 values with lifetimes, reads each, frees 1,000 groups and sweeps up the rest in 0.07 s.
 25,000 calls of `store_together`, with four secrets each, and their sweep take 0.04 s.
 

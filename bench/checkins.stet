@@ -1,6 +1,7 @@
 // Compares storing up to a page of secrets together with storing them one by one, in heaps of many
 // shapes that have a lock to spare. test/scale.sh runs it, and it exits with 1 if that's much
-// slower.
+// slower. scale.stet times such check-ins too, but only in two heaps, and would miss a slowdown
+// that takes another shape.
 
 import random
 import secretheap { Group, SecretHeap, footprint, page_size }

@@ -62,7 +62,7 @@ CASES = [
 ]
 
 # README.md advises `must wipe memory` for what the heap doesn't wipe, so none of these may be found.
-DROPPED = [
+LEFT_TO_THE_PROGRAM = [
     ("a heap that was dropped", WRITE),
     ("an array that was refused", f"{ARRAY}; {REFUSE}"),
     ("a list that was refused", f"{LIST}; {REFUSE}"),
@@ -104,7 +104,7 @@ if not os.path.exists("/proc/self/mem"):
 
 os.makedirs("tmp", exist_ok=True)
 wrong = [name for name, steps, expected in CASES if leaves_secret(steps) != expected]
-for name, steps in DROPPED:
+for name, steps in LEFT_TO_THE_PROGRAM:
     if leaves_secret(steps, top="must wipe memory"):
         wrong.append(f"{name} under `must wipe memory`")
 sys.exit(f"Wrong about whether the secret is in memory: {', '.join(wrong)}" if wrong else 0)

@@ -1,10 +1,9 @@
 #!/bin/sh
-# Checks, in a built program, that limits and checkouts stay quick among 100,000 values, and that
-# check-ins do near a lock limit.
+# Runs the two benchmarks that fail if the heap is too slow. Each one's header says what it times.
 set -eu
 mkdir -p tmp
 trap 'rm -f tmp/scale' EXIT
-for bench in limits checkins; do
+for bench in scale checkins; do
   stet build "bench/$bench.stet" -o tmp/scale
   tmp/scale
 done

@@ -1,5 +1,6 @@
-// Times limits and checkouts among 100,000 values. test/scale.sh runs it, and it exits with 1 if an
-// answer is wrong or a part takes too long, which for most is two seconds.
+// Times limits, checkouts, check-ins, placement and forgetting in a heap of 2,048 pages, mostly
+// among 100,000 values. test/scale.sh runs it, and it exits with 1 if an answer is wrong or a part
+// takes too long, which for most is two seconds.
 
 import secretheap { Group, Handle, SecretHeap, page_size }
 
@@ -73,7 +74,8 @@ fn check_in_and_expire(edit heap: SecretHeap, calls: Size, per_call: Size) {
   with Clock = edit clock { check(heap.sweep() == calls * per_call, "the sweep") }
 }
 
-// Each check-in needs just one of the three spare locks.
+// Each check-in needs just one of the three spare locks. This holds a whole run of them to a fixed
+// time, so it notices if they and plain stores slow down together, which checkins.stet can't.
 fn check_in_near_lock_limit(edit heap: SecretHeap, full_pages: Size) {
   heap.set_lock_limit(full_pages + 3)
   for _ in 0..full_pages * page_size / 8 { _ = heap.allocate(8, Group(0)) }
