@@ -1,15 +1,26 @@
 # secretheap
-A heap for door codes, passwords and other values that must never reach swap space or a crash dump.
-It packs them into a small allowance of locked 4 KiB pages, keeps those pages unreadable except
-during an access, and wipes every byte that it leaves behind.
+This Stet package holds door codes, passwords and other values that must never reach swap space or
+a crash dump. It packs them into a small allowance of locked 4 KiB pages, keeps those pages
+unreadable except during an access, and wipes every byte that it leaves behind. Its audit tells you
+how long each value was exposed.
 
 **The memory system is simulated.** No real page is locked, so this doesn't protect a real process
 from its operating system.
 
-## Using it
-Add it with `stet add DIR guesthouse/secretheap`, where DIR is this folder, and grant it
-`may use Clock, Random`. The clock times the audit and lifetimes, and a random number tells one
-heap's handles from another's.
+## Getting started
+Run these commands in an empty folder, with the path of this package's folder in place of DIR.
+
+```sh
+stet new . tool empty
+stet add DIR guesthouse/secretheap
+echo '  may use Clock, Random' >> package.stet
+```
+
+The last one lets the package read the clock, which times lifetimes and the audit, and draw the
+random number that tells one heap's handles from another's.
+
+Then replace src/main.stet with this program. It stores a door code, reads it, frees it and reports
+on it.
 
 ```stet
 must wipe memory
@@ -18,21 +29,40 @@ import guesthouse/secretheap { Group, SecretHeap }
 
 fn main() {
   var heap = SecretHeap(allowance_pages: 4), typed = copy "471108".bytes
-  code = heap.store(edit typed, Group(1042), "room 4's door code", lifetime: 60s)  // Wipes `typed`.
+  code = heap.store(edit typed, Group(1042), "room 4's door code", lifetime: 60s)
+  Console.print("source wiped: {typed.all(byte => byte == 0)}")
 
   is_digits = heap.read(code, bytes => bytes.all(byte => byte.is_digit()))
   Console.print("all digits: {is_digits}")
+  Console.print("in a crash dump: {heap.crash_dump().contains("471108")}")
   heap.free(code)
 
   report = heap.audit()
-  for entry in report { Console.print("{entry.label}: exposed for {entry.exposed.time}") }
+  for entry in report {
+    Console.print("{entry.label}: exposed in {entry.exposed.openings} openings")
+  }
+
   heap.forget_freed(report)
 }
 ```
 
-A `Group` names values that are used together, such as one booking's. Opening a page exposes
-everything on it, so a group shares a page, and other groups stay off it while there's room. The
-heap never moves a value just to separate groups. Rule 7 in NOTES.md says exactly what's promised.
+`stet run` runs it, and it prints this:
+
+```text
+source wiped: true
+all digits: true
+in a crash dump: false
+room 4's door code: exposed in 3 openings
+```
+
+The code's page was opened once to store it, once to read it and once to wipe it. For a longer
+example, run `stet run demo/main.stet` in this package's folder.
+
+## Using it
+You give each value a `Group`, which names values that are used together, such as one booking's. The
+heap doesn't guess that from your accesses. Opening a page exposes everything on it, so a group
+shares a page, and other groups stay off it while there's room. The heap never moves a value just to
+separate groups. Rule 7 in NOTES.md says exactly what's promised.
 
 | Call | What it does |
 |-|-|
@@ -82,6 +112,8 @@ that has ended, and any call since your last report may have ended one, such as 
 another value that was due. No report then shows how that value ended, or its last exposure.
 
 ### Several secrets at once
+At check-in, you can store all of a booking's secrets in one call.
+
 ```stet
 var secrets = [copy "471108".bytes, copy "hunter22".bytes, copy "0042".bytes]
 handles = heap.store_together(edit secrets, Group(1042), ["door", "wifi", "safe"], lifetime: 1h)
@@ -111,10 +143,37 @@ up to you:
 - Dropping the heap wipes nothing by itself, and a failure can drop it before you free your values.
   So use `must wipe memory` for this too.
 
-demo/main.stet is a longer example. Your tests can inspect the raw region with the helpers in
-secretheap.fakes.
+Your tests can inspect the raw region with the helpers in secretheap.fakes.
 
 ## What's proved
+You can rely on these, for any series of calls that don't panic:
+- Once a value is freed, shrunk or moved, none of its old bytes remain in the heap's region.
+- Between calls, no secret is in the simulated swap space or a crash dump, and every page is closed.
+- You read back what you stored or last wrote, and never another value's bytes.
+- No access that begins at or after a value's deadline gets it, and it's never lent more often than
+  its uses allow.
+- A request that the heap refuses changes no value, apart from wiping those that were due.
+
+Where values go, and the figures that the audit gives for each, are only tested. The rest of this
+section says where the proofs stop, and exactly what they cover.
+
+### Where the proofs stop
+- The proofs cover calls that return or fail, and say nothing of one that panics.
+- They rely on these five things, which are checked on every call. A check that fails panics, and
+  it's only tested that none does.
+  - A new place overlaps no other value.
+  - A secret is only written to locked pages.
+  - A wipe left only zeros.
+  - `free_group` found no other group's value.
+  - `store_together` doesn't run out of room partway.
+- They compare deadlines with the one time that a call reads for them. That it's read as the call
+  begins, and converted correctly, is only tested.
+- They cover the closures that this package passes. Those in proved.stet copy a value out,
+  overwrite one with any bytes, or count their own calls, and the last two may then fail.
+- They take it that two heaps drew different random numbers, which have 63 bits.
+- They're about the simulated region, and not the process's own memory.
+
+### The proofs in detail
 - **Nothing is left behind.** After any series of calls, every byte of the region that isn't part
   of a live value is zero. That includes wherever a value was before it moved, shrank or was freed.
 - **No value picks up another's bytes.** A new value is zeros, or what was stored. A resized one is
@@ -154,41 +213,29 @@ secretheap.fakes.
   byte of the region and no lock, and opens no page, apart from wiping what's due. The same goes for
   any renewal, except that it sets its value's deadline.
 
-The proofs stop here:
-- They cover calls that return or fail, and say nothing of one that panics.
-- They rely on these five things, which are checked on every call. A check that fails panics, and
-  it's only tested that none does.
-  - A new place overlaps no other value.
-  - A secret is only written to locked pages.
-  - A wipe left only zeros.
-  - `free_group` found no other group's value.
-  - `store_together` doesn't run out of room partway.
-- They compare deadlines with the one time that a call reads for them. That it's read as the call
-  begins, and converted correctly, is only tested.
-- They cover the closures that this package passes. Those in proved.stet copy a value out,
-  overwrite one with any bytes, or count their own calls, and the last two may then fail.
-- They take it that two heaps drew different random numbers, which have 63 bits.
-- They're about the simulated region, and not the process's own memory.
-
 ## What's only tested
-- Placement, that no earlier request affects it, and that a request is granted whenever it fits.
-- That `free_group` finds all of the group's values, and the counts that it and `free_all` return.
-- `time_to_next_deadline`, and what the audit says of a value's label, how it ended and how late.
-- The openings and times in each value's audit entry. For a value that moves, the model only checks
-  limits on how many openings that request added.
-- That storing, resizing and ending a value open only the pages where they write, move or wipe
-  something, and that a page is unlocked as soon as it's empty.
-- That a freed value's handle never comes to name a later value.
-- That the optimizer keeps each wipe, including that of a stored secret's source.
-- That the simulated system faults, swaps and dumps as a real one would.
+- Values go where NOTES.md says, no earlier request affects that, and a request is granted whenever
+  it fits.
+- `free_group` finds all of the group's values, and it and `free_all` return the right counts.
+- `time_to_next_deadline` is right, and so is what the audit says of a value's label, how it ended
+  and how late.
+- The openings and times in each value's audit entry are right. For a value that moves, the model
+  only checks limits on how many openings that request added.
+- Storing, resizing and ending a value open only the pages where they write, move or wipe something,
+  and a page is unlocked as soon as it's empty.
+- A freed value's handle never comes to name a later value.
+- The optimizer keeps each wipe, including that of a stored secret's source.
+- The simulated system faults, swaps and dumps as a real one would.
 
-tests/model.tests runs the heap beside a plain list. After each step it compares every byte of the
-region, each page's lock and openings, and where the value went. test/misuse.sh checks that copying
-or printing the heap, or keeping lent bytes, doesn't compile. test/leftovers.py searches a built
-program's real memory for what should have been wiped, by the heap or by `must wipe memory`.
-test/scale.sh times limits, placement, check-ins, checkouts and forgetting among 100,000 values, and
-compares check-ins near a lock limit with storing one by one. Run those three with
-`stet test --scripts`.
+To check all of this yourself, run `stet prove` and `stet test --scripts` in this package's folder.
+Besides the plain tests, the second command runs these:
+- tests/model.tests runs the heap beside a plain list. After each step it compares every byte of the
+  region, each page's lock and openings, and where the value went.
+- test/misuse.sh checks that copying or printing the heap, or keeping lent bytes, doesn't compile.
+- test/leftovers.py searches a built program's real memory for what should have been wiped, by the
+  heap or by `must wipe memory`.
+- test/scale.sh times limits, placement, check-ins, checkouts and forgetting among 100,000 values,
+  and compares check-ins near a lock limit with storing one by one.
 
 ## Speed
 bench/main.stet stores and frees values of 4 to 64 bytes. These times are from one x86-64 machine.
