@@ -206,6 +206,8 @@ pub fn SecretHeap.store_together(
     }
 
     invariant if swept.is_tidy() { @holds_each(handles, old sources) }
+
+    // Making room may move the older values, but changes none.
     invariant if swept.is_tidy() {
       every id: Id<Value> { is_named(handles, id) or @keeps_value(swept, id) }
     }

@@ -12,6 +12,8 @@ fn SecretHeap.access<R: Owned, E>(
 
   @sweep()
   for handle in handles { @check_handle(handle) }
+
+  // The sweep left these values as they were, so `lend` gets what the caller was promised.
   prove if (old self).is_tidy() {
     every handle in handles {
       @contents_of(handle) == (old self).contents_at(handle, @began_at)

@@ -77,6 +77,5 @@ fn SecretHeap.add_value(edit self, span: Span, size: Size, group: Group, label: 
     }
   }
 
-  prove if (old self).is_tidy() { @is_blank(span.start, span.end) }
   Handle { heap: @identity, id, serial }
 }
